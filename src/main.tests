@@ -1,0 +1,35 @@
+// These tests run the real main on a simulated machine.
+import server/scenarios { CommandResult, read_file, run_command, write_file }
+
+fn with_tool(scene: fn()) {
+  scenarios.run(main, autostart: false, files: [("list", "milk\neggs\n")], scene)
+}
+
+fn refusal(message: Str) -> CommandResult {
+  CommandResult { exit_code: 2, stderr: "other-pocket: {message}\n" }
+}
+
+test "the list comes from a file or standard input, and the result is printed or saved"
+    with scenarios {
+  with_tool(() => {
+    printed = run_command("list")
+    expect printed.exit_code == 0 and printed.stdout.contains("eggs")
+    expect run_command("-o saved", input: "milk, eggs") == CommandResult {}
+    expect read_file("saved") == printed.stdout
+  })
+}
+
+test "a list that can't be used is refused" with scenarios {
+  with_tool(() => {
+    write_file("binary", [u8(0xff), 0xfe])
+    expect run_command("binary") == refusal("the list isn't UTF-8 text")
+    expect run_command("", input: " \n") == refusal("there's nothing on the list")
+    expect run_command("missing") == refusal("\"missing\": no such file or folder")
+    expect run_command("list -o list") == refusal("--out would overwrite the list")
+    expect read_file("list") == "milk\neggs\n"
+  })
+}
+
+test "a failed save is reported" with scenarios {
+  with_tool(() => { expect run_command("list -o no/such/folder").exit_code == 3 })
+}
