@@ -1,0 +1,75 @@
+// Packs the shopping into bags.
+import ./groceries
+
+// As many as one person has places for. A longer list makes fuller bags.
+pub const max_bags = 8
+
+// There's a bag for each hand, even if there's nothing to put in it.
+pub type BagCount = Int where 2 <= it <= max_bags
+
+const impulse_melon_grams = 900.0
+
+// The melon rides loose on a shoulder. If the list has none, one is bought on impulse.
+pub data Load { bags: List<List<Text>>, listed_melon: Text? }
+
+pub type Burden = bag(Size) | melon
+
+pub fn pack(items: [Text]) -> Load {
+  claim 2 <= result.bags.size <= max_bags
+
+  // Each thing is carried exactly as many times as it's on the list.
+  claim every name: Text {
+    times_in(items, name)
+      == times_in(unpacked(result.bags), name) + if result.listed_melon == name { 1 } else { 0 }
+  }
+
+  match items.find_where(item => groceries.kind_of(item) == :melon) {
+    some(at) => {
+      var rest = copy items
+      melon = rest.remove(at)
+      Load { bags: share_out(rest), listed_melon: melon }
+    }
+    none => Load { bags: share_out(items), listed_melon: none }
+  }
+}
+
+spec fn times_in(items: [Text], name: Text) -> Int { items.count(item => item == name) }
+spec fn unpacked(bags: [List<Text>]) -> [Text] { bags.flat_map(bag => bag) }
+
+fn bag_count(items: Size) -> BagCount { max(min(items, 5), items.ceil_div(2)).clamp(2, max_bags) }
+
+fn share_out(items: [Text]) -> List<List<Text>> {
+  claim 2 <= result.size <= max_bags
+  claim unpacked(result) == items
+
+  count = bag_count(items.size)
+  var bags = List<List<Text>>(), packed = 0
+  for bag in 0..count {
+    invariant bags.size == bag and 0 <= packed <= items.size
+    invariant unpacked(bags) == items[..packed]
+    invariant if bag == count { packed == items.size }
+
+    share = (items.size - packed).ceil_div(count - bag)
+    bags.push(copy items[packed..packed + share])
+    packed += share
+  }
+
+  bags
+}
+
+pub fn Load.bag_grams(self) -> List<F64> {
+  @bags.map(bag => bag.sum(item => groceries.grams_of(item)))
+}
+
+pub fn Load.heaviest(self) -> Burden {
+  var heaviest = Burden.melon
+  var most = @listed_melon.map(melon => groceries.grams_of(melon)) else impulse_melon_grams
+  for bag, grams in @bag_grams() {
+    if grams > most {
+      heaviest = :bag(bag)
+      most = grams
+    }
+  }
+
+  heaviest
+}
