@@ -1,0 +1,184 @@
+// Decides which bag goes where, and in what order. Nothing here knows what that looks like.
+import random { Rng }
+import ./packing { BagCount }
+
+// The places where a bag can hang. The ground isn't one. `room` is how many bags it takes in
+// comfort.
+pub table Hold | is_hand: Bool | room: F64 {
+  left_hand    | true          | 2.5
+  right_hand   | true          | 2.5
+  left_elbow   | false         | 2
+  right_elbow  | false         | 2
+  knee         | false         | 2
+  neck         | false         | 1.2
+  teeth        | false         | 1
+}
+
+// A bag changes places only by way of a hand, which either gives it or takes it.
+pub type Pass { pub readonly bag: Size, pub readonly from: Hold, pub readonly to: Hold }
+  claim @from != @to and (@from.is_hand or @to.is_hand)
+
+// A run of passes. `start` and `end` say where each bag hangs before and after them.
+pub type Act {
+  pub readonly start: List<Hold>,
+  pub readonly passes: List<Pass>,
+  pub readonly end: List<Hold>,
+}
+  claim leads_to(@start, @passes, @end)
+
+// Each pass takes its bag from where it really hangs, and no other bag moves meanwhile.
+spec fn leads_to(start: [Hold], passes: [Pass], end: [Hold]) -> Bool {
+  start.size == end.size
+    and every bag in 0..start.size { bag_travels(bag, start[bag], passes, end[bag]) }
+}
+
+spec fn bag_travels(bag: Int, start: Hold, passes: [Pass], end: Hold) -> Bool {
+  last = passes.last() else return start == end
+  earlier = passes[..passes.size - 1]
+  if last.bag != bag { return bag_travels(bag, start, earlier, end) }
+  last.to == end and bag_travels(bag, start, earlier, last.from)
+}
+
+pub data Routine { freeing_left: Act, freeing_right: Act, restoring: Act }
+
+pub fn plan(bags: BagCount, edit rng: Rng) -> Routine {
+  claim result.freeing_left.start.size == bags
+  claim result.freeing_left.start.has(:left_hand) and result.freeing_left.start.has(:right_hand)
+
+  // Each hand is free by the time it's wanted.
+  claim not result.freeing_left.end.has(:left_hand)
+  claim not result.freeing_right.end.has(:right_hand)
+
+  // Each act takes up where the one before left off, and that includes the first.
+  claim result.freeing_right.start == result.freeing_left.end
+  claim result.restoring.start == result.freeing_right.end
+  claim result.freeing_left.start == result.restoring.end
+
+  home = List.filled_by(bags, bag => if bag % 2 == 0 { Hold.left_hand } else { Hold.right_hand })
+  prove home[0] == :left_hand and home[1] == :right_hand
+  freeing_left = free_left_hand(home, edit rng)
+  freeing_right = free_right_arm(freeing_left.end, edit rng)
+  restoring = restore(freeing_right.end, home, edit rng)
+  Routine { freeing_left, freeing_right, restoring }
+}
+
+// Tries an elbow, the knee, the neck and the teeth once each. When there aren't enough bags for
+// that, and sometimes when there are, one that was already parked is thought better of.
+fn free_left_hand(start: [Hold], edit rng: Rng) -> Act {
+  require start.has(:left_hand)
+  claim result.start == start and not result.end.has(:left_hand)
+
+  var act = Act(start)
+  var perches: List<Hold> = [either(:left_elbow, :right_elbow, edit rng), :knee, :neck, :teeth]
+  rng.shuffle(edit perches)
+  for tried, perch in perches {
+    invariant act.start == start
+
+    fresh = act.pick(edit rng, bag => act.end[bag] == :left_hand)
+    parked = act.pick(edit rng, bag => not act.end[bag].is_hand)
+    dithers = act.count_on(:left_hand) <= perches.size - tried and rng.chance(0.25)
+    chosen = if dithers { parked else fresh } else { fresh else parked }
+    act.carry(chosen else panic("the left hand's bags are in it or parked"), perch, edit rng)
+  }
+
+  while act.pick(edit rng, bag => act.end[bag] == :left_hand) is some(bag) {
+    invariant act.start == start
+
+    act.pass(bag, :right_hand)
+  }
+
+  act
+}
+
+// Clears the elbow as well as the hand, since the melon is going to need the whole arm.
+fn free_right_arm(start: [Hold], edit rng: Rng) -> Act {
+  claim result.start == start
+  claim not result.end.has(:right_hand) and not result.end.has(:right_elbow)
+
+  var act = Act(start)
+  while act.pick(edit rng, bag => act.end[bag] is :right_hand | :right_elbow) is some(bag) {
+    invariant act.start == start
+
+    if rng.chance(0.3) and act.pick(edit rng, other => not act.end[other].is_hand) is some(parked) {
+      act.carry(parked, act.roomy_hold(edit rng), edit rng)
+    }
+
+    act.carry(bag, act.roomy_hold(edit rng), edit rng)
+  }
+
+  act
+}
+
+fn restore(start: [Hold], home: [Hold], edit rng: Rng) -> Act {
+  require start.size == home.size
+  claim result.start == start and result.end == home
+
+  var act = Act(start)
+  while act.pick(edit rng, bag => act.end[bag] != home[bag]) is some(bag) {
+    invariant act.start == start
+
+    if rng.chance(0.3) { act.pass(bag, either(:left_hand, :right_hand, edit rng)) }
+    act.pass(bag, home[bag])
+  }
+
+  act
+}
+
+fn either(first: Hold, second: Hold, edit rng: Rng) -> Hold {
+  if rng.chance(0.5) { first } else { second }
+}
+
+fn Act.new(start: [Hold]) -> Act { Act { start, passes: [], end: start } }
+
+fn Act.count_on(self, hold: Hold) -> Int { @end.count(each => each == hold) }
+
+// Returns any one of the bags that suit.
+fn Act.pick(self, edit rng: Rng, suits: fn(Size) -> Bool) -> Size? {
+  claim match result {
+    some(bag) => bag < @end.size
+    none => every bag in 0..@end.size { not suits(bag) }
+  }
+
+  var picked: Size? = none, seen = 0
+  for bag in 0..@end.size {
+    invariant match picked {
+      some(earlier) => earlier < bag
+      none => every earlier in 0..bag { not suits(earlier) }
+    }
+
+    if not suits(bag) { continue }
+    seen += 1
+    if picked is none or rng.below(seen) == 0 { picked = bag }
+  }
+
+  picked
+}
+
+// Returns a place that's off the right arm, and not one of the most crowded.
+fn Act.roomy_hold(self, edit rng: Rng) -> Hold {
+  holds: List<Hold> = [:left_hand, :left_elbow, :knee, :neck, :teeth]
+  crowding = holds.map(hold => F64(@count_on(hold)) / hold.room + 0.5 * rng.float())
+  holds[crowding.find_min_by(each => each) else panic("there are five holds")]
+}
+
+// Takes a bag anywhere, with the help of a hand if it needs one.
+fn Act.carry(edit self, bag: Size, to: Hold, edit rng: Rng) {
+  claim @start == old @start
+
+  from = @end[bag]
+  if from != to and not from.is_hand and not to.is_hand {
+    @pass(bag, either(:left_hand, :right_hand, edit rng))
+  }
+
+  @pass(bag, to)
+}
+
+fn Act.pass(edit self, bag: Size, to: Hold) {
+  require bag < @end.size
+  require @end[bag] == to or @end[bag].is_hand or to.is_hand
+  claim @start == old @start
+
+  if @end[bag] == to { return }
+  @passes.push(Pass { bag, from: @end[bag], to })
+  @end[bag] = to
+}
