@@ -1,0 +1,136 @@
+// Acts a routine out, as one pose for each tick of the loop.
+import math { tau }
+import ./body { Pose, Side, at_rest }
+import ./geometry { Point, at, ease }
+import ./routine { Act, Hold, Pass, Routine }
+
+pub const ticks_per_second = 15
+
+// A bag on a forearm is sliding between the hand, at 0, and the elbow, at 1.
+pub type Support = hold(Hold) | forearm(Side, F64)
+
+pub data Frame { pose: Pose, supports: List<Support> }
+
+// Where on the cloth a bag hangs from. A bag has no position but this one.
+pub fn Frame.hook(self, bag: Size) -> Point {
+  @pose.on_cloth(match @supports[bag] {
+    :hold(hold) => @pose.hook(hold)
+    :forearm(side, along) => @pose.hook(side.hand).mix(@pose.hook(side.elbow), along)
+  })
+}
+
+// The frame that follows the last one is the first.
+pub fn perform(routine: Routine) -> List<Frame> {
+  var stage = Stage(routine.freeing_left.start)
+  stage.wait(12)
+  stage.act_out(routine.freeing_left)
+  stage.act_out(routine.freeing_right)
+  stage.act_out(routine.restoring)
+  stage.sigh()
+  with_wobble(take stage.frames)
+}
+
+type Stage { holds: List<Hold>, now: Frame, frames: List<Frame> = [] }
+
+fn Stage.new(holds: [Hold]) -> Stage {
+  Stage {
+    holds,
+    now: Frame { pose: at_rest(holds), supports: holds.map(hold => Support.hold(hold)) },
+  }
+}
+
+fn Stage.wait(edit self, ticks: Int) {
+  for _ in 0..ticks { @frames.push(@now) }
+}
+
+fn Stage.move_to(edit self, pose: Pose, ticks: Int) {
+  start = @now.pose
+  for tick in 1..=ticks {
+    @now.pose = start + (pose - start) * ease(F64(tick) / F64(ticks))
+    @wait(1)
+  }
+}
+
+fn Stage.act_out(edit self, act: Act) {
+  for pass in act.passes { @hand_over(pass) }
+}
+
+fn Stage.hand_over(edit self, pass: Pass) {
+  before = @holds
+  @holds[pass.bag] = pass.to
+  (hand, other) = if pass.from.is_hand { (pass.from, pass.to) } else { (pass.to, pass.from) }
+  side = if hand == :left_hand { Side.left } else { Side.right }
+
+  // Both the giver and the taker have to be held out, and everything else has to stay held up.
+  ready = at_rest(before + [pass.to])
+  if other == side.elbow {
+    @slide(pass, side, ready)
+  } else {
+    overhead = ready.with_arm(side, side.at(118, -288), side.at(18, -356))
+    if pass.to == :neck { @move_to(overhead.sagging(8), 13) }
+    @move_to(meeting(ready, side, other), 11)
+    @wait(2)
+    @now.supports[pass.bag] = :hold(pass.to)
+    @wait(1)
+    if pass.from == :neck { @move_to(overhead.sagging(8), 9) }
+  }
+
+  @move_to(at_rest(@holds).sagging(7), 11)
+  @move_to(at_rest(@holds), 4)
+}
+
+// The pose in which one side's hand touches another hold.
+fn meeting(ready: Pose, side: Side, hold: Hold) -> Pose {
+  far = side.other()
+  match hold {
+    :teeth => ready.with_arm(side, side.at(96, -160), ready.hook(hold))
+    :neck => ready.with_arm(side, side.at(102, -128), ready.hook(hold))
+    :knee => {
+      offered = Pose {
+        ..ready,
+        raised_knee: if side == :left { at(130, -26) } else { at(78, -34) },
+      }
+
+      Pose { ..offered.reaching(side, offered.hook(hold)), lean: 6 }
+    }
+    :left_elbow | :right_elbow => {
+      offered = ready.with_arm(far, far.at(72, -94), far.at(168, -150))
+      offered.with_arm(side, side.at(38, -92), offered.hook(hold))
+    }
+    :left_hand | :right_hand => ready
+      .with_arm(side, side.at(96, -102), at(0, -52))
+      .with_arm(far, far.at(96, -102), at(0, -52))
+  }
+}
+
+// No hand can reach its own elbow, so the forearm is tipped and the bag slides down it.
+fn Stage.slide(edit self, pass: Pass, side: Side, ready: Pose) {
+  to_elbow = pass.to == side.elbow
+  hand = if to_elbow { side.at(222, -272) } else { side.at(222, -84) }
+  @move_to(ready.with_arm(side, side.at(160, -176), hand), 10)
+
+  ticks = 8
+  for tick in 1..=ticks {
+    slid = ease(F64(tick) / F64(ticks))
+    @now.supports[pass.bag] = :forearm(side, if to_elbow { slid } else { 1.0 - slid })
+    @wait(1)
+  }
+
+  @now.supports[pass.bag] = :hold(pass.to)
+}
+
+fn Stage.sigh(edit self) {
+  @wait(6)
+  @move_to(at_rest(@holds).sagging(12), 12)
+  @move_to(at_rest(@holds), 12)
+}
+
+// Sways the person, most of all on one leg, a whole number of times in the loop.
+fn with_wobble(take frames: List<Frame>) -> List<Frame> {
+  sways_per_tick = F64(frames.size / 26) / F64(frames.size)
+  for tick, edit frame in frames {
+    frame.pose.lean += (0.3 + 1.4 * frame.pose.knee_lift) * (tau * sways_per_tick * F64(tick)).sin()
+  }
+
+  frames
+}

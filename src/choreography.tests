@@ -1,0 +1,83 @@
+import random
+import ./geometry { distance }
+import ./packing { BagCount }
+
+fn performed(bags: BagCount, seed: Int) -> List<Frame> {
+  var rng = random.new(seed)
+  perform(routine.plan(bags, edit rng))
+}
+
+// Visits each frame with the one after it, including across the join of the loop.
+fn each_step(frames: [Frame], check: fn(Frame, Frame)) {
+  for tick, frame in frames { check(frame, frames[(tick + 1) % frames.size]) }
+}
+
+fn distance_to_bone(point: Point, from: Point, to: Point) -> F64 {
+  along = (point - from).dot(to - from) / (to - from).length_squared()
+  distance(point, from.mix(to, along.clamp(0.0, 1.0)))
+}
+
+fn distance_to_arm(point: Point, pose: Pose, side: Side) -> F64 {
+  arm = pose.arm(side)
+  min(
+    distance_to_bone(point, side.shoulder(), arm.elbow),
+    distance_to_bone(point, arm.elbow, arm.hand),
+  )
+}
+
+test "every handle is always on an arm, a raised knee, the neck or the mouth" (
+  bags: BagCount,
+  seed: Int,
+) {
+  for frame in performed(bags, seed) {
+    pose = frame.pose
+    leg = pose.leg(:left)
+    for bag in 0..bags {
+      hook = pose.on_torso(frame.hook(bag))
+      expect Side.all.any(side => distance_to_arm(hook, pose, side) < 13.0)
+        or (distance(frame.hook(bag), leg.knee) < 16.0 and leg.knee.y < leg.top.y + 8.0)
+        or distance(hook, at(0, -186)) < 1.0
+        or distance(hook, at(0, -241)) < 6.0
+    }
+  }
+}
+
+test "bags change support one at a time, and only where the two supports touch" (
+  bags: BagCount,
+  seed: Int,
+) {
+  each_step(performed(bags, seed), (frame, next) => {
+    var changes = 0
+    for bag in 0..bags {
+      if frame.supports[bag] == next.supports[bag] { continue }
+      changes += 1
+      unchanged = Frame { ..next, supports: frame.supports }
+      if next.supports[bag] is :forearm(_, _) {
+        expect next.hook(bag).y > unchanged.hook(bag).y  // It slides downhill.
+        expect distance(next.hook(bag), unchanged.hook(bag)) < 25.0
+      } else {
+        expect distance(next.hook(bag), unchanged.hook(bag)) < 1e-6
+      }
+    }
+
+    expect changes <= 1
+  })
+}
+
+fn landmarks(frame: Frame) -> List<Point> {
+  Hold.all.map(hold => frame.pose.on_cloth(frame.pose.hook(hold)))
+}
+
+test "the body never jumps, and is all but still where the loop joins" (bags: BagCount, seed: Int) {
+  frames = performed(bags, seed)
+  each_step(frames, (frame, next) => { expect largest_move(frame, next) < 60.0 })
+  expect largest_move(frames[frames.size - 1], frames[0]) < 1.0
+  expect frames[frames.size - 1].supports == frames[0].supports
+}
+
+fn largest_move(frame: Frame, next: Frame) -> F64 {
+  later = landmarks(next)
+  var largest = 0.0
+  for index, point in landmarks(frame) { largest = max(largest, distance(point, later[index])) }
+  largest
+}
