@@ -1,15 +1,19 @@
-// other-pocket [FILE] [--seed N] [--out FILE]
+// other-pocket [LIST] [--seed N] [--out FILE]
 import cli
 import io
+import ./sampler
 import ./shopping
 
 // Stitches a shopping list into an animated SVG sampler.
 data Options {
   list: cli.FileOrDash?,  // the shopping list, or standard input if there's none
+  seed: Int = 1,          // choose another order of manoeuvres
   out: cli.FileOrDash?,   // save the sampler here instead of printing it
 }
 
-Options is cli.Cli { list as "LIST", out as "-o --out FILE" }
+Options is cli.Cli {
+  list as "LIST", seed as "-s --seed N", out as "-o --out FILE"
+}
 
 fn would_overwrite_list(options: Options) -> Bool {
   list = options.list?.path() else return false
@@ -40,7 +44,7 @@ fn main() -> u8 {
     }
   }
 
-  picture = items.join("\n")
+  picture = sampler.stitch(items, options.seed)
   io.save_or_print(options.out?.path(), add => add(picture)) catch e {
     return io.report(3, "other-pocket: the sampler wasn't written: {e}")
   }

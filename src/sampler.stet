@@ -1,0 +1,63 @@
+// Puts the whole sampler together.
+import fnv
+import markup
+import random { Rng }
+import ./choreography
+import ./figure { Figure, Outfit }
+import ./packing
+import ./routine
+import ./stitches { Floss }
+import ./svg { Loop }
+
+// Each draws its own random numbers, so a new ornament doesn't change anyone's manoeuvres.
+type Choice = manoeuvres | decoration
+
+fn chooser(items: [Text], seed: Int, choice: Choice) -> Rng {
+  random.stream(fnv.hash_64("{seed}\n{items.join("\n")}"), Int(choice))
+}
+
+fn one_of<T: Copy>(options: [T], edit rng: Rng) -> T { options[rng.below(options.size)] }
+
+fn choose_outfit(edit rng: Rng) -> Outfit {
+  Outfit {
+    coat: one_of([Floss.sky, :silver, :rose], edit rng),
+    trim: one_of([Floss.madder, :plum, :teal], edit rng),
+    hair: one_of([Floss.walnut, :orange, :silver], edit rng),
+    skin: one_of([Floss.peach, :wheat], edit rng),
+  }
+}
+
+// Returns the SVG file's text.
+pub fn stitch(items: [Text], seed: Int) -> Text uses markup.any_html {
+  var whim = chooser(items, seed, :manoeuvres), taste = chooser(items, seed, :decoration)
+  load = packing.pack(items)
+  frames = choreography.perform(routine.plan(load.bags.size, edit whim))
+  time = Loop { seconds: F64(frames.size) / F64(choreography.ticks_per_second) }
+  person = Figure {
+    outfit: choose_outfit(edit taste),
+    poses: frames.map(frame => frame.pose),
+    time,
+  }
+
+  layers: List<Html> = [
+    "<rect width='1000' height='1260' fill='#e9dec6'/>",
+    person.leg(:right),
+    person.leg(:left),
+    person.on_torso("{person.coat()}{person.head()}"),
+    person.on_torso(Html.join([
+      person.sleeve(:left),
+      person.sleeve(:right),
+      person.hand(:left),
+      person.hand(:right),
+    ])),
+  ]
+  picture: Html = """
+    <svg xmlns='http://www.w3.org/2000/svg' viewBox='0 0 1000 1260' role='img' fill='none' stroke-width='2.3' stroke-linecap='round' stroke-linejoin='round'>
+    <title>The Other Pocket</title>
+    <desc>An embroidered person looks for the key to their front door while carrying: {items.join(", ")}.</desc>
+    {layers}
+    </svg>
+
+    """
+  picture.xml()
+}

@@ -1,0 +1,21 @@
+const groceries: List<Text> = ["milk", "6 eggs", "leeks", "a melon", "potatoes", "quince paste"]
+
+test "the same list and seed give the same sampler" {
+  expect stitch(groceries, 7) == stitch(groceries, 7)
+}
+
+fn manoeuvres(items: [Text], seed: Int) -> routine.Routine {
+  var whim = chooser(items, seed, :manoeuvres)
+  routine.plan(packing.pack(items).bags.size, edit whim)
+}
+
+test "another seed, or another list of the same length, gives other manoeuvres" {
+  expect manoeuvres(groceries, 1) != manoeuvres(groceries, 2)
+  expect manoeuvres(["tea", "jam"], 1) != manoeuvres(["tea", "ham"], 1)
+}
+
+test "markup on the list is only text" {
+  picture = stitch(["<script>M&M's\u{1}"], 1)
+  expect picture.contains("&lt;script&gt;M&amp;M")
+  expect not picture.contains("<script") and not picture.contains("\u{1}")
+}
