@@ -1,11 +1,6 @@
-import random
 import ./geometry { distance }
+import ./helpers { performed }
 import ./packing { BagCount }
-
-fn performed(bags: BagCount, seed: Int) -> List<Frame> {
-  var rng = random.new(seed)
-  perform(routine.plan(bags, edit rng))
-}
 
 // Visits each frame with the one after it, including across the join of the loop.
 fn each_step(frames: [Frame], check: fn(Frame, Frame)) {

@@ -2,12 +2,14 @@
 import fnv
 import markup
 import random { Rng }
+import ./bags
 import ./choreography
 import ./figure { Figure, Outfit }
 import ./packing
 import ./routine
 import ./stitches { Floss }
 import ./svg { Loop }
+import ./swing
 
 // Each draws its own random numbers, so a new ornament doesn't change anyone's manoeuvres.
 type Choice = manoeuvres | decoration
@@ -39,17 +41,23 @@ pub fn stitch(items: [Text], seed: Int) -> Text uses markup.any_html {
     time,
   }
 
+  var hangings = List<swing.Hanging>(), carried = List<Html>()
+  styles = bags.choose_styles(edit taste)
+  for bag, grams in load.bag_grams() {
+    hanging = swing.hang(bag, swing.size_for(grams), frames)
+    carried.push(bags.bag(hanging, styles[bag], time))
+    hangings.push(hanging)
+  }
+
   layers: List<Html> = [
     "<rect width='1000' height='1260' fill='#e9dec6'/>",
     person.leg(:right),
     person.leg(:left),
-    person.on_torso("{person.coat()}{person.head()}"),
-    person.on_torso(Html.join([
-      person.sleeve(:left),
-      person.sleeve(:right),
-      person.hand(:left),
-      person.hand(:right),
-    ])),
+    person.on_torso("{person.coat()}{bags.neck_loop(frames, time)}{person.head()}"),
+    Html.join(carried),
+    person.on_torso("{person.sleeve(:left)}{person.sleeve(:right)}"),
+    Html.join(hangings.map(hanging => bags.handle(hanging, time))),
+    person.on_torso("{person.hand(:left)}{person.hand(:right)}"),
   ]
   picture: Html = """
     <svg xmlns='http://www.w3.org/2000/svg' viewBox='0 0 1000 1260' role='img' fill='none' stroke-width='2.3' stroke-linecap='round' stroke-linejoin='round'>

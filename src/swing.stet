@@ -1,0 +1,63 @@
+// How the bags hang: each is a pendulum on its hook, pushed aside by those that it hangs with.
+import ./choreography { Frame, Support }
+import ./geometry { Point }
+import ./stitches
+
+// `handle` is the drop from the hook to the bag's mouth.
+pub data BagSize { width: F64, height: F64, handle: F64 }
+
+// A heavier bag is bigger and pulls its handle longer, but by less and less.
+pub fn size_for(grams: F64) -> BagSize {
+  heft = 1.0 - 2500.0 / (grams + 2500.0)
+  BagSize { width: 56.0 + 44.0 * heft, height: 52.0 + 56.0 * heft, handle: 58.0 + 36.0 * heft }
+}
+
+// The bag's edge, measured from its hook as it hangs straight down.
+pub fn BagSize.shape(self) -> List<Point> {
+  stitches.symmetric([0.46, 0, 0.48, 0.3, 0.54, 0.7, 0.5, 0.9, 0.3, 0.99])
+    .map(point => geometry.at(point.x * @width, @handle + point.y * @height))
+}
+
+// A hook and an angle for each frame.
+pub data Hanging { size: BagSize, hooks: List<Point>, angles: List<F64> }
+
+pub fn Hanging.on_cloth(self, tick: Size, on_bag: Point) -> Point {
+  @hooks[tick] + geometry.turned(on_bag, @angles[tick])
+}
+
+// These are per tick, and were chosen by eye.
+const stiffness = 0.13
+const damping = 0.26
+const degrees_per_jolt = 0.2
+
+pub fn hang(bag: Size, size: BagSize, frames: [Frame]) -> Hanging {
+  hooks = frames.map(frame => frame.hook(bag))
+  var angles = List.filled(frames.size, 0.0), angle = 0.0, spin = 0.0
+
+  // The second lap starts with the swing that the first ended with, so that the loop closes.
+  for _ in 0..2 {
+    for tick, frame in frames {
+      before = hooks[(tick - 1).floor_mod(hooks.size)]
+      after = hooks[(tick + 1) % hooks.size]
+      jolt = after.x - 2.0 * hooks[tick].x + before.x
+      pull = resting_angle(bag, frame.supports) - angle
+      spin += stiffness * pull + degrees_per_jolt * jolt - damping * spin
+      angle += spin
+      angles[tick] = angle
+    }
+  }
+
+  Hanging { size, hooks, angles }
+}
+
+// Bags that hang together fan out, so that none is hidden.
+fn resting_angle(bag: Size, supports: [Support]) -> F64 {
+  neighbours = supports.count(other => jostles(supports[bag], other)) - 1
+  if neighbours == 0 { return 0.0 }
+  rank = supports[..bag].count(other => jostles(supports[bag], other))
+  (F64(rank) - F64(neighbours) / 2.0) * min(33.0, 84.0 / F64(neighbours))
+}
+
+fn jostles(first: Support, second: Support) -> Bool {
+  first == second or (first is :hold(:neck | :teeth) and second is :hold(:neck | :teeth))
+}

@@ -1,0 +1,33 @@
+import ./body
+import ./geometry { distance }
+import ./helpers { performed }
+import ./packing { BagCount }
+
+test "not even an infinitely heavy bag touches the ground" (bags: BagCount, seed: Int) {
+  frames = performed(bags, seed)
+  size = size_for(F64.infinity())
+  edge = size.shape()
+  for bag in 0..bags {
+    hanging = hang(bag, size, frames)
+    for tick in 0..frames.size {
+      expect edge.all(point => hanging.on_cloth(tick, point).y < body.ground - 10.0)
+      expect hanging.angles[tick].abs() < 80.0  // A thread can only hold up what's below it.
+    }
+  }
+}
+
+test "no bag jumps where the loop joins" (bags: BagCount, seed: Int) {
+  frames = performed(bags, seed)
+  size = size_for(3000)
+  for bag in 0..bags {
+    hanging = hang(bag, size, frames)
+    for point in size.shape() {
+      expect distance(hanging.on_cloth(frames.size - 1, point), hanging.on_cloth(0, point)) < 1.0
+    }
+  }
+}
+
+test "bags that hang together fan out, and a lone one hangs straight" {
+  supports: List<Support> = [:hold(:neck), :hold(:knee), :hold(:teeth)]
+  expect List.filled_by(3, bag => resting_angle(bag, supports)) == [-16.5, 0.0, 16.5]
+}
