@@ -6,16 +6,19 @@ import ./geometry { Point, across, at, ease, joint, turned }
 import ./routine { Hold }
 
 pub const ground = 968.0
-pub const keyhole = at(292, 676)
+pub const keyhole = at(284, 652)
 pub const standing_hip = at(560, 722)
 pub const melon_radius = 37.0
 pub const sleeve_width = 27.0
 pub const arm_bone = 112.0
 const leg_bone = 115.0
+pub const key_length = 66.0
+pub const lining_tip = at(72, -58)  // from the mouth of its pocket, when that's inside out
 
 // These are on the torso.
 pub const nape = at(0, -218)
 pub const throat = at(0, -186)
+pub const pocketed_key = at(-47, -42)
 const mouth = at(0, -241)
 
 pub table Side | sign: F64 | hand: Hold  | elbow: Hold {

@@ -9,7 +9,7 @@ pub const ticks_per_second = 15
 // A bag on a forearm is sliding between the hand, at 0, and the elbow, at 1.
 pub type Support = hold(Hold) | forearm(Side, F64)
 
-pub data Frame { pose: Pose, supports: List<Support> }
+pub data Frame { pose: Pose, supports: List<Support>, holds_key: Bool = false }
 
 // Where on the cloth a bag hangs from. A bag has no position but this one.
 pub fn Frame.hook(self, bag: Size) -> Point {
@@ -19,12 +19,20 @@ pub fn Frame.hook(self, bag: Size) -> Point {
   })
 }
 
+// Where on the torso the top of the key is.
+pub fn Frame.key(self) -> Point {
+  if @holds_key { @pose.right.hand } else { body.pocketed_key }
+}
+
 // The frame that follows the last one is the first.
 pub fn perform(routine: Routine) -> List<Frame> {
   var stage = Stage(routine.freeing_left.start)
   stage.wait(12)
   stage.act_out(routine.freeing_left)
+  stage.search_left_pocket()
   stage.act_out(routine.freeing_right)
+  stage.find_key()
+  stage.save_melon()
   stage.act_out(routine.restoring)
   stage.sigh()
   with_wobble(take stage.frames)
@@ -117,6 +125,94 @@ fn Stage.slide(edit self, pass: Pass, side: Side, ready: Pose) {
   }
 
   @now.supports[pass.bag] = :hold(pass.to)
+}
+
+// Rummages, turns the pocket inside out, considers it, and tucks it back in.
+fn Stage.search_left_pocket(edit self) {
+  require not @holds.has(:left_hand)
+
+  rest = at_rest(@holds)
+  peering = Pose { ..rest, head_tilt: 12 }
+  pocket = Side.left.pocket()
+  above = peering.reaching(:left, pocket + at(12, -34))
+  inside = peering.reaching(:left, pocket + at(-6, 8), tucked: 1)
+  deeper = peering.reaching(:left, pocket + at(-12, 17), tucked: 1).sagging(5)
+  pulling = Pose { ..peering.reaching(:left, pocket + body.lining_tip), lining: 1 }
+
+  @move_to(above, 10)
+  @move_to(inside, 5)
+  for _ in 0..3 {
+    @move_to(deeper, 3)
+    @move_to(inside, 3)
+  }
+
+  @move_to(pulling, 10)
+  @move_to(Pose { ..peering, lining: 1 }, 8)
+  @wait(22)
+  @move_to(pulling, 7)
+  @move_to(inside, 7)
+  @move_to(above, 4)
+  @move_to(rest, 9)
+}
+
+// The right hand on the key in its pocket, or that far above it.
+fn at_key(pose: Pose, height: F64 = 0) -> Pose {
+  pose.reaching(:right, body.pocketed_key - at(0, height))
+}
+
+// Draws the key, holds it up, and very nearly gets it into the lock.
+fn Stage.find_key(edit self) {
+  require not @holds.has(:right_hand)
+
+  rest = at_rest(@holds)
+  @move_to(at_key(rest), 11)
+  @now.holds_key = true
+  @wait(4)
+  @move_to(at_key(rest, 48), 8)
+  @move_to(Pose { ..rest, key_turn: 110 }, 8)
+  @move_to(Pose { ..rest.with_arm(:right, at(-160, -176), at(-204, -278)), key_turn: 180 }, 7)
+  @wait(16)
+
+  // Craning away from the melon is what lets it go.
+  eager = Pose { ..rest, head_tilt: 9, key_turn: 90.0 - rest.lean }
+  for (gap, ticks) in [(40.0, 12), (7.0, 20)] {
+    hand = eager.on_torso(body.keyhole + at(body.key_length + gap, 0))
+    elbow = geometry.joint(Side.right.shoulder(), hand, body.arm_bone, -0.25)
+    @move_to(eager.with_arm(:right, elbow, hand), ticks)
+  }
+}
+
+// The melon sets off down the arm. The hand has to be empty to catch it, and the nearest place to
+// put a key is a pocket.
+fn Stage.save_melon(edit self) {
+  for (roll, ticks) in [(0.16, 4), (0.04, 4), (0.3, 5)] {
+    @move_to(Pose { ..@now.pose, melon_roll: roll }, ticks)
+  }
+
+  rest = at_rest(@holds)
+  alarmed = Pose { ..rest, head_tilt: -15 }
+  @move_to(Pose { ..@now.pose, head_tilt: -15, melon_roll: 0.4 }, 4)
+  @move_to(Pose { ..at_key(alarmed, 48), melon_roll: 0.65 }, 6)
+  @move_to(Pose { ..at_key(alarmed), melon_roll: 0.8 }, 3)
+  @now.holds_key = false
+
+  lunging = Pose { ..alarmed.with_arm(:right, at(-146, -140), at(-250, -108)), lean: -10 }
+  @move_to(Pose { ..lunging.sagging(10), melon_roll: 1.3 }, 7)
+  caught = Pose {
+    ..lunging.with_arm(:right, at(-132, -122), at(-240, -92)),
+    lean: -17,
+    melon_roll: 2,
+  }
+
+  @move_to(caught.sagging(30), 5)
+  @move_to(Pose { ..caught.sagging(20), lean: -13 }, 6)
+  @wait(18)
+
+  raised = rest.with_arm(:right, at(-164, -208), at(-268, -246))
+  @move_to(Pose { ..raised, melon_roll: 2 }, 16)
+  @move_to(raised, 16)
+  @move_to(rest, 10)
+  @wait(8)
 }
 
 fn Stage.sigh(edit self) {

@@ -32,7 +32,7 @@ test "every handle is always on an arm, a raised knee, the neck or the mouth" (
       expect Side.all.any(side => distance_to_arm(hook, pose, side) < 13.0)
         or (distance(frame.hook(bag), leg.knee) < 16.0 and leg.knee.y < leg.top.y + 8.0)
         or distance(hook, at(0, -186)) < 1.0
-        or distance(hook, at(0, -241)) < 6.0
+        or distance(hook, body.nape + geometry.turned(at(0, -23), pose.head_tilt)) < 1.0
     }
   }
 }
@@ -75,4 +75,51 @@ fn largest_move(frame: Frame, next: Frame) -> F64 {
   var largest = 0.0
   for index, point in landmarks(frame) { largest = max(largest, distance(point, later[index])) }
   largest
+}
+
+fn first_tick(frames: [Frame], happens: fn(Frame) -> Bool) -> Int {
+  frames.find_where(happens) else panic("it never happens")
+}
+
+test "the pocket is empty, the key is found, the melon slips, and the key goes back" (
+  bags: BagCount,
+  seed: Int,
+) {
+  frames = performed(bags, seed)
+  empty = first_tick(frames, frame => frame.pose.lining > 0.99)
+  found = first_tick(frames, frame => frame.holds_key)
+  slips = first_tick(frames, frame => frame.pose.melon_roll > 0.0)
+  caught = first_tick(frames, frame => frame.pose.melon_roll > 1.99)
+  expect empty < found < slips < caught
+  expect frames[slips].holds_key and frames[caught..].all(frame => not frame.holds_key)
+}
+
+test "a hand that's busy with a pocket, the key or the melon has no bag" (
+  bags: BagCount,
+  seed: Int,
+) {
+  for frame in performed(bags, seed) {
+    if frame.pose.left.tucked > 0.0 or frame.pose.lining > 0.0 {
+      expect not frame.supports.has(:hold(:left_hand))
+    }
+
+    if frame.holds_key or frame.pose.melon_roll > 0.0 {
+      expect not frame.supports.has(:hold(:right_hand))
+    }
+  }
+}
+
+test "the key changes hands only at its pocket, and the melon never leaves the arm" (
+  bags: BagCount,
+  seed: Int,
+) {
+  each_step(performed(bags, seed), (frame, next) => {
+    if frame.holds_key != next.holds_key {
+      expect distance(frame.pose.right.hand, body.pocketed_key) < 1e-6
+    }
+
+    gap = distance_to_arm(frame.pose.melon(), frame.pose, :right) - body.melon_radius
+    expect gap < body.sleeve_width / 2.0
+    expect distance(frame.pose.melon(), next.pose.melon()) < 40.0
+  })
 }

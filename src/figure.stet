@@ -26,11 +26,13 @@ pub fn Figure.leg(self, side: Side) -> Html {
 
 pub fn Figure.sleeve(self, side: Side) -> Html {
   arms = @poses.map(pose => pose.arm(side))
-  path = @time.morphing(arms.map(arm => limb(side.shoulder(), arm.elbow, arm.hand)), length: 220)
+  path = @time.morphing(arms.map(arm => limb(side.shoulder(), arm.elbow, wrist(arm))), length: 220)
   column = satin_column("<use href='#arm-{side}'/>", body.sleeve_width, @outfit.coat)
   cap = satin(oval(side.shoulder().x, side.shoulder().y, 17, 17), 90, @outfit.coat)
   "<defs><g id='arm-{side}'>{path}</g></defs>{column}{cap}"
 }
+
+fn wrist(arm: body.Arm) -> Point { arm.hand - (arm.hand - arm.elbow).normalize_or_zero() * 15.0 }
 
 fn limb(root: Point, joint: Point, tip: Point) -> Text {
   bend = "Q{svg.pair(joint)} {svg.pair(joint.mix(tip, 0.13))}"

@@ -6,6 +6,7 @@ import ./bags
 import ./choreography
 import ./figure { Figure, Outfit }
 import ./packing
+import ./props
 import ./routine
 import ./stitches { Floss }
 import ./svg { Loop }
@@ -53,7 +54,16 @@ pub fn stitch(items: [Text], seed: Int) -> Text uses markup.any_html {
     "<rect width='1000' height='1260' fill='#e9dec6'/>",
     person.leg(:right),
     person.leg(:left),
-    person.on_torso("{person.coat()}{bags.neck_loop(frames, time)}{person.head()}"),
+    person.on_torso(Html.join([
+      person.coat(),
+      props.key(frames, time),
+      props.pocket(:left, person.outfit.trim),
+      props.pocket(:right, person.outfit.trim),
+      props.lining(frames, time),
+      bags.neck_loop(frames, time),
+      person.head(),
+      props.melon(load.listed_melon else "a melon that wasn't on the list", frames, time),
+    ])),
     Html.join(carried),
     person.on_torso("{person.sleeve(:left)}{person.sleeve(:right)}"),
     Html.join(hangings.map(hanging => bags.handle(hanging, time))),
