@@ -4,6 +4,7 @@ import random { Rng }
 import ./body
 import ./choreography { Frame }
 import ./geometry { Point, at }
+import ./produce
 import ./stitches { Floss, block, french_knot, points, satin, symmetric }
 import ./svg { Loop }
 import ./swing { BagSize, Hanging }
@@ -33,13 +34,14 @@ pub fn choose_styles(edit rng: Rng) -> List<Style> {
   styles
 }
 
-pub fn bag(hanging: Hanging, style: Style, time: Loop) -> Html {
+pub fn bag(items: [Text], hanging: Hanging, style: Style, time: Loop) -> Html {
   size = hanging.size
   half = 0.47 * size.width
   cloth = satin(size.shape(), 90, style.cloth)
   hem = satin(block(-half, size.handle - 1.0, half, size.handle + 8.0), 55, style.trim)
   badge = svg.placed(ornament(style, size), at(0, size.handle + 0.56 * size.height))
-  hung("<g class='bag'>{cloth}{hem}{badge}</g>", hanging, time)
+  contents = svg.placed(produce.heap(items, size.width), at(0, size.handle))
+  hung("<g class='bag'>{contents}{cloth}{hem}{badge}</g>", hanging, time)
 }
 
 fn ornament(style: Style, size: BagSize) -> Html {

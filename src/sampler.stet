@@ -6,6 +6,7 @@ import ./bags
 import ./choreography
 import ./figure { Figure, Outfit }
 import ./packing
+import ./produce
 import ./props
 import ./routine
 import ./stitches { Floss }
@@ -46,7 +47,7 @@ pub fn stitch(items: [Text], seed: Int) -> Text uses markup.any_html {
   styles = bags.choose_styles(edit taste)
   for bag, grams in load.bag_grams() {
     hanging = swing.hang(bag, swing.size_for(grams), frames)
-    carried.push(bags.bag(hanging, styles[bag], time))
+    carried.push(bags.bag(load.bags[bag], hanging, styles[bag], time))
     hangings.push(hanging)
   }
 
@@ -73,6 +74,7 @@ pub fn stitch(items: [Text], seed: Int) -> Text uses markup.any_html {
     <svg xmlns='http://www.w3.org/2000/svg' viewBox='0 0 1000 1260' role='img' fill='none' stroke-width='2.3' stroke-linecap='round' stroke-linejoin='round'>
     <title>The Other Pocket</title>
     <desc>An embroidered person looks for the key to their front door while carrying: {items.join(", ")}.</desc>
+    <defs>{produce.definitions(items)}</defs>
     {layers}
     </svg>
 

@@ -19,3 +19,9 @@ test "markup on the list is only text" {
   expect picture.contains("&lt;script&gt;M&amp;M")
   expect not picture.contains("<script") and not picture.contains("\u{1}")
 }
+
+test "everything on the list is stitched once, and so is one face" {
+  picture = stitch(groceries, each(1, 2))
+  for item in groceries { expect picture.count("<title>{item}</title>") == 1 }
+  expect picture.count("id='face'") == 1
+}
