@@ -73,7 +73,7 @@ fn hung(content: Html, hanging: Hanging, time: Loop) -> Html {
 
 // The part of a handle that goes round the neck, on the torso. It shows while a bag hangs there.
 pub fn neck_loop(frames: [Frame], time: Loop) -> Html {
-  thread = taut_thread([at(-17, -220), body.throat, at(17, -220)])
+  thread = taut_thread([at(-18, -224), body.throat, at(18, -224)])
   time.fading(thread, frames.map(frame => if frame.supports.has(:hold(:neck)) { 1.0 } else { 0.0 }))
 }
 

@@ -17,7 +17,7 @@ pub const lining_tip = at(72, -58)  // from the mouth of its pocket, when that's
 
 // These are on the torso.
 pub const nape = at(0, -218)
-pub const throat = at(0, -186)
+pub const throat = at(0, -196)
 pub const pocketed_key = at(-47, -42)
 const mouth = at(0, -241)
 

@@ -31,7 +31,7 @@ test "every handle is always on an arm, a raised knee, the neck or the mouth" (
       hook = pose.on_torso(frame.hook(bag))
       expect Side.all.any(side => distance_to_arm(hook, pose, side) < 13.0)
         or (distance(frame.hook(bag), leg.knee) < 16.0 and leg.knee.y < leg.top.y + 8.0)
-        or distance(hook, at(0, -186)) < 1.0
+        or distance(hook, at(0, -196)) < 1.0
         or distance(hook, body.nape + geometry.turned(at(0, -23), pose.head_tilt)) < 1.0
     }
   }

@@ -27,7 +27,7 @@ pub fn heap(items: [Text], width: F64) -> Html {
     row = index / columns
     in_row = min(columns, items.size - row * columns)
     spacing = 0.84 * width / F64(columns)
-    scale = min(1.15, spacing / 24.0)
+    scale = min(1.0, spacing / 26.0)
     x = (F64(index % columns) - F64(in_row - 1) / 2.0) * spacing
     named: Html = "<g class='item'><title>{item}</title>{drawing(item)}</g>"
     pile.push(svg.placed(named, at(x, -22.0 * scale * F64(row)), 44.0 * x / width, scale))

@@ -37,7 +37,18 @@ pub fn key(frames: [Frame], time: Loop) -> Html {
     satin(shank, 0, :butter),
     satin(bow, 45, :butter),
   ])
-  turned = time.turning("<g id='key'>{brass}</g>", frames.map(frame => frame.pose.key_turn))
+  as_key_moves("<g id='key'>{brass}</g>", frames, time)
+}
+
+// The same key again, to go in front of the bags while it's clear of its pocket.
+pub fn drawn_key(frames: [Frame], time: Loop) -> Html {
+  is_clear = frames.map(frame => geometry.distance(frame.key(), body.pocketed_key) > 40.0)
+  moving = as_key_moves("<use href='#key'/>", frames, time)
+  time.fading(moving, is_clear.map(clear => if clear { 1.0 } else { 0.0 }))
+}
+
+fn as_key_moves(content: Html, frames: [Frame], time: Loop) -> Html {
+  turned = time.turning(content, frames.map(frame => frame.pose.key_turn))
   time.moving(turned, frames.map(frame => frame.key()))
 }
 

@@ -60,12 +60,12 @@ pub fn stitch(items: [Text], seed: Int) -> Text uses markup.any_html {
       props.key(frames, time),
       props.pocket(:left, person.outfit.trim),
       props.pocket(:right, person.outfit.trim),
-      props.lining(frames, time),
       bags.neck_loop(frames, time),
       person.head(),
       props.melon(load.listed_melon else "a melon that wasn't on the list", frames, time),
     ])),
     Html.join(carried),
+    person.on_torso("{props.lining(frames, time)}{props.drawn_key(frames, time)}"),
     person.on_torso("{person.sleeve(:left)}{person.sleeve(:right)}"),
     Html.join(hangings.map(hanging => bags.handle(hanging, time))),
     person.on_torso("{person.hand(:left)}{person.hand(:right)}"),

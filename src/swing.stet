@@ -9,7 +9,7 @@ pub data BagSize { width: F64, height: F64, handle: F64 }
 // A heavier bag is bigger and pulls its handle longer, but by less and less.
 pub fn size_for(grams: F64) -> BagSize {
   heft = 1.0 - 2500.0 / (grams + 2500.0)
-  BagSize { width: 56.0 + 44.0 * heft, height: 52.0 + 56.0 * heft, handle: 58.0 + 36.0 * heft }
+  BagSize { width: 56.0 + 44.0 * heft, height: 50.0 + 50.0 * heft, handle: 76.0 + 24.0 * heft }
 }
 
 // The bag's edge, measured from its hook as it hangs straight down.
