@@ -4,7 +4,9 @@ import markup
 import random { Rng }
 import ./bags
 import ./choreography
+import ./cross_stitch
 import ./figure { Figure, Outfit }
+import ./lettering { Motto }
 import ./packing
 import ./produce
 import ./props
@@ -31,6 +33,10 @@ fn choose_outfit(edit rng: Rng) -> Outfit {
   }
 }
 
+fn choose_motto(edit rng: Rng) -> Motto {
+  if rng.chance(0.3) { :quicker } else { one_of(Motto.all, edit rng) }
+}
+
 // Returns the SVG file's text.
 pub fn stitch(items: [Text], seed: Int) -> Text uses markup.any_html {
   var whim = chooser(items, seed, :manoeuvres), taste = chooser(items, seed, :decoration)
@@ -53,6 +59,8 @@ pub fn stitch(items: [Text], seed: Int) -> Text uses markup.any_html {
 
   layers: List<Html> = [
     "<rect width='1000' height='1260' fill='#e9dec6'/>",
+    lettering.alphabet([:madder, :indigo, :pine]),
+    lettering.motto(choose_motto(edit taste), one_of([Floss.madder, :indigo], edit taste)),
     person.leg(:right),
     person.leg(:left),
     person.on_torso(Html.join([
@@ -74,7 +82,7 @@ pub fn stitch(items: [Text], seed: Int) -> Text uses markup.any_html {
     <svg xmlns='http://www.w3.org/2000/svg' viewBox='0 0 1000 1260' role='img' fill='none' stroke-width='2.3' stroke-linecap='round' stroke-linejoin='round'>
     <title>The Other Pocket</title>
     <desc>An embroidered person looks for the key to their front door while carrying: {items.join(", ")}.</desc>
-    <defs>{produce.definitions(items)}</defs>
+    <defs>{cross_stitch.definitions()}{produce.definitions(items)}</defs>
     {layers}
     </svg>
 
