@@ -11,6 +11,7 @@ import ./packing
 import ./produce
 import ./props
 import ./routine
+import ./scenery
 import ./stitches { Floss }
 import ./svg { Loop }
 import ./swing
@@ -59,6 +60,8 @@ pub fn stitch(items: [Text], seed: Int) -> Text uses markup.any_html {
 
   layers: List<Html> = [
     "<rect width='1000' height='1260' fill='#e9dec6'/>",
+    scenery.border(edit taste),
+    scenery.house(one_of([Floss.teal, :indigo, :madder, :pine], edit taste), edit taste),
     lettering.alphabet([:madder, :indigo, :pine]),
     lettering.motto(choose_motto(edit taste), one_of([Floss.madder, :indigo], edit taste)),
     person.leg(:right),
