@@ -3,11 +3,13 @@ import fnv
 import markup
 import random { Rng }
 import ./bags
-import ./choreography
+import ./choreography { Frame }
 import ./cross_stitch
 import ./figure { Figure, Outfit }
+import ./geometry { Point, at }
 import ./lettering { Motto }
-import ./packing
+import ./linen
+import ./packing { Burden }
 import ./produce
 import ./props
 import ./routine
@@ -38,6 +40,18 @@ fn choose_motto(edit rng: Rng) -> Motto {
   if rng.chance(0.3) { :quicker } else { one_of(Motto.all, edit rng) }
 }
 
+// Where on the cloth the middle of a bag or the melon is at each tick.
+fn path_of(burden: Burden, frames: [Frame], hangings: [swing.Hanging]) -> List<Point> {
+  match burden {
+    :melon => frames.map(frame => frame.pose.on_cloth(frame.pose.melon()))
+    :bag(bag) => {
+      size = hangings[bag].size
+      middle = at(0, size.handle + size.height / 2.0)
+      List.filled_by(frames.size, tick => hangings[bag].on_cloth(tick, middle))
+    }
+  }
+}
+
 // Returns the SVG file's text.
 pub fn stitch(items: [Text], seed: Int) -> Text uses markup.any_html {
   var whim = chooser(items, seed, :manoeuvres), taste = chooser(items, seed, :decoration)
@@ -59,7 +73,9 @@ pub fn stitch(items: [Text], seed: Int) -> Text uses markup.any_html {
   }
 
   layers: List<Html> = [
-    "<rect width='1000' height='1260' fill='#e9dec6'/>",
+    linen.cloth(),
+    linen.pucker(path_of(load.heaviest(), frames, hangings), time),
+    linen.wooden_frame(),
     scenery.border(edit taste),
     scenery.house(one_of([Floss.teal, :indigo, :madder, :pine], edit taste), edit taste),
     lettering.alphabet([:madder, :indigo, :pine]),

@@ -25,3 +25,11 @@ test "everything on the list is stitched once, and so is one face" {
   for item in groceries { expect picture.count("<title>{item}</title>") == 1 }
   expect picture.count("id='face'") == 1
 }
+
+test "the pucker's path stays under the hook of the bag that it follows" {
+  frames = choreography.perform(manoeuvres(["tea", "potatoes"], 1))
+  hangings = List.filled_by(2, bag => swing.hang(bag, swing.size_for(0), frames))
+  for tick, place in path_of(:bag(1), frames, hangings) {
+    expect geometry.distance(place, frames[tick].hook(1)).is_near(101.0, 1e-6)
+  }
+}

@@ -1,0 +1,120 @@
+// The cloth, and how it puckers toward a weight.
+import markup
+import random
+import ./geometry { Point, angle_of, at, distance }
+import ./stitches { block }
+import ./svg { Loop }
+
+pub fn cloth() -> Html {
+  var loom = random.new(0), threads = List<Html>()
+  for n in 0..30 {
+    offset = 2 + 4 * n
+    for path in ["M{offset} 0v120", "M0 {offset}h120"] {
+      shade = svg.number(0.07 + 0.13 * loom.float(), 2)
+      threads.push("<path d='{path}' stroke='#8a7248' stroke-width='1.1' opacity='{shade}'/>")
+    }
+  }
+
+  """
+    <defs><pattern id='weave' width='120' height='120' patternUnits='userSpaceOnUse'>
+    <rect width='120' height='120' fill='#efe5cf'/>{threads}</pattern></defs>
+    <rect width='1000' height='1260' fill='url(#weave)'/>
+    """
+}
+
+pub fn wooden_frame() -> Html {
+  """
+    <g stroke-linejoin='miter'><rect x='7' y='7' width='986' height='1246' stroke='#55361f' stroke-width='14'/>
+    <rect x='6' y='6' width='988' height='1248' stroke='#7d5533' stroke-width='3'/>
+    <rect x='16' y='16' width='968' height='1228' stroke='#32200f' stroke-width='4' stroke-opacity='.2'/></g>
+    """
+}
+
+// A soft ridge along the x axis from 0 to 100, lit on one side and shaded on the other.
+const fold: Html = """
+  <radialGradient id='trough'><stop stop-color='#5e4522' stop-opacity='.34'/><stop offset='1' stop-color='#5e4522' stop-opacity='0'/></radialGradient>
+  <radialGradient id='crest'><stop stop-color='#fffdf4' stop-opacity='.6'/><stop offset='1' stop-color='#fffdf4' stop-opacity='0'/></radialGradient>
+  <g id='fold'><ellipse cx='50' cy='5' rx='50' ry='9' fill='url(#trough)'/><ellipse cx='50' cy='-4' rx='50' ry='7' fill='url(#crest)'/></g>
+  """
+
+// `weight` is where the heaviest thing is at each tick.
+pub fn pucker(weight: [Point], time: Loop) -> Html {
+  // The far parts of the cloth need fewer steps, and at full rate would be most of the file.
+  steps = weight.size / 5
+  roughly = List.filled_by(steps, step => weight[step * weight.size / steps])
+  near = time.moving("<g id='pucker'>{gathers()}</g>", weight)
+  "<defs>{fold}</defs>{strained_threads(roughly, time)}{long_folds(roughly, time)}{near}"
+}
+
+// Short, tight creases all round the weight.
+fn gathers() -> Html {
+  var rng = random.new(1), creases = List<Html>()
+  for n in 0..22 {
+    angle = svg.number(360.0 * (F64(n) + 0.7 * rng.float()) / 22.0)
+    scale = svg.pair(at(1.2 + 1.3 * rng.float(), 0.45 + 0.4 * rng.float()), 2)
+    creases.push("<use href='#fold' transform='rotate({angle}) translate(8) scale({scale})'/>")
+  }
+
+  Html.join(creases)
+}
+
+// Each is fixed to the cloth near its edge, and runs from there to the weight.
+fn long_folds(weight: [Point], time: Loop) -> Html {
+  corners = block(20, 100, 980, 1100)
+  var folds = List<Html>()
+  for side, corner in corners {
+    for along in [0.04, 0.33, 0.71] {
+      anchor = corner.mix(corners[(side + 1) % 4], along)
+      lengths = weight.map(place => at(distance(anchor, place) / 100.0, 1.1))
+      stretched = time.stretching("<use href='#fold' x='6' fill-opacity='.7'/>", lengths)
+      aimed = time.turning(stretched, weight.map(place => angle_of(place - anchor)))
+      folds.push(svg.placed(aimed, anchor))
+    }
+  }
+
+  Html.join(folds)
+}
+
+// The coarser threads of the warp and the weft, which bend in toward the weight as they pass it.
+fn strained_threads(weight: [Point], time: Loop) -> Html {
+  var threads = List<Html>()
+  for offset in 40..1000 by 48 {
+    x = F64(offset)
+    threads.push(time.morphing(weight.map(place => strained(at(x, 0), at(x, 1260), place))))
+  }
+
+  for offset in 30..1260 by 48 {
+    y = F64(offset)
+    threads.push(time.morphing(weight.map(place => strained(at(0, y), at(1000, y), place))))
+  }
+
+  "<g stroke='#8a7248' stroke-opacity='.26' stroke-width='1.3'>{threads}</g>"
+}
+
+fn strained(from: Point, to: Point, weight: Point) -> Text {
+  along = (to - from).normalize_or_zero()
+  nearest = from + along * (weight - from).dot(along)
+  pinch = pulled(nearest, weight)
+  curve = [
+    from,
+    nearest - along * 90.0,
+    pinch - along * 110.0,
+    pinch,
+    nearest + along * 90.0,
+    to,
+  ].map(point => svg.pair(point, 0))
+  "M{curve[0]}C{curve[1..4].join(" ")}S{curve[4..].join(" ")}"
+}
+
+// Where a point of the cloth is dragged to. The pull dies away with distance.
+fn pulled(point: Point, weight: Point) -> Point {
+  point.mix(weight, 0.7 * (-distance(point, weight) / 150.0).exp())
+}
+
+test "the cloth is pulled toward the weight, and never past it" (x: u8, y: u8) {
+  point = at(F64(x), F64(y))
+  weight = at(300, 300)
+  moved = pulled(point, weight)
+  expect distance(moved, weight) < distance(point, weight)
+  expect distance(point, moved) < distance(point, weight)
+}
