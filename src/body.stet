@@ -80,7 +80,7 @@ pub fn Pose.hook(self, hold: Hold) -> Point {
     :right_hand => @right.hand
     :left_elbow => @left.elbow + at(0, -11)
     :right_elbow => @right.elbow + at(0, -11)
-    :knee => @on_torso(@leg(:left).knee) + at(-8, -12)
+    :knee => @on_torso(@leg(:left).knee) + at(-11, -8)
     :neck => throat
     :teeth => nape + turned(mouth - nape, @head_tilt)
   }

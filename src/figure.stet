@@ -63,7 +63,10 @@ pub fn Figure.hand(self, side: Side) -> Html {
 
   // A hand goes into a pocket by shrinking into its cuff.
   hand = @time.stretching(fist, arms.map(arm => at(1, 1) * (1.0 - arm.tucked)))
-  aimed = @time.turning("{hand}{cuff}", arms.map(arm => angle_of(arm.hand - arm.elbow)))
+  aimed = @time.turning(
+    "<g class='hand'>{hand}{cuff}</g>",
+    arms.map(arm => angle_of(arm.hand - arm.elbow)),
+  )
   @time.moving(aimed, arms.map(arm => arm.hand))
 }
 

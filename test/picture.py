@@ -1,0 +1,137 @@
+#!/usr/bin/env python3
+"""Plays the built program's SVG as a viewer would, and checks the rules on what's drawn."""
+import cmath
+import math
+import os
+import re
+import subprocess
+import xml.etree.ElementTree as ET
+
+SVG = "{http://www.w3.org/2000/svg}"
+GROUND = 968
+WEEKLY = ["milk", "6 eggs", "leeks", "90 kg potatoes", "a melon", "wine", "M&M's <3", "豆腐"] * 2
+
+
+def numbers(text):
+    return [float(n) for n in re.findall(r"-?[\d.]+", text)]
+
+
+def points(flat):
+    return [complex(x, y) for x, y in zip(flat[::2], flat[1::2])]
+
+
+def distance_to_line(point, corners):
+    def to_segment(a, b):
+        along = ((point - a) / (b - a)).real if a != b else 0
+        return abs(point - a - (b - a) * min(max(along, 0), 1))
+
+    return min(map(to_segment, corners, corners[1:]))
+
+
+class Picture:
+    def __init__(self, items, seed):
+        command = [os.environ["PROGRAM"], "--seed", str(seed)]
+        self.root = ET.fromstring(subprocess.check_output(command, input="\n".join(items).encode()))
+        self.parent = {child: parent for parent in self.root.iter() for child in parent}
+        self.animations = self.root.findall(".//*[@values]")
+        self.tracks = {
+            self.parent[each]: (each.get("type"), [numbers(v) for v in each.get("values").split(";")])
+            for each in self.animations
+        }
+        self.named = {each.get("id"): each for each in self.root.findall(".//*[@id]")}
+
+    def all(self, name):
+        return self.root.findall(f".//*[@class='{name}']")
+
+    def value(self, element, phase):
+        values = self.tracks[element][1]
+        index, part = divmod(phase * (len(values) - 1), 1)
+        return [a + (b - a) * part for a, b in zip(values[int(index)], values[int(index) + 1])]
+
+    def place(self, element, phase, local=(0j,)):
+        """Where some points of an element are on the cloth, that far through the loop."""
+        factor, offset = 1, 0
+        while element is not self.root:
+            steps = re.findall(r"(\w+)\((.*?)\)", element.get("transform", ""))
+            for kind, fixed in reversed(steps):
+                value = self.value(element, phase) if element in self.tracks else numbers(fixed)
+                if kind == "translate":
+                    offset += complex(*value)
+                else:
+                    by = cmath.rect(1, math.radians(value[0])) if kind == "rotate" else value[0]
+                    factor, offset = factor * by, offset * by
+            element = self.parent[element]
+        return [point * factor + offset for point in local]
+
+    def limb(self, name, phase):
+        path = self.named[name][0]
+        root, before, joint, after, tip = self.place(path, phase, points(self.value(path, phase)))
+        return [root, before, (before + 2 * joint + after) / 4, after, tip]
+
+
+def check_everything_is_carried(picture, items):
+    carried = [title.text for bag in picture.all("bag") for title in bag.iter(SVG + "title")]
+    if any("melon" in item for item in items):
+        carried.append(picture.named["melon"].findtext(SVG + "title"))
+    assert sorted(carried) == sorted(items)
+
+
+def check_loop_closes(picture):
+    assert len({(each.get("dur"), each.get("repeatCount")) for each in picture.animations}) == 1
+    for kind, values in picture.tracks.values():
+        assert len({len(value) for value in values}) == 1
+        if kind == "rotate":
+            assert abs(math.remainder(values[-1][0] - values[0][0], 360)) < 1e-6
+        else:
+            assert values[-1] == values[0]
+
+
+def check_face_and_bags_never_change(picture):
+    for element in [picture.named["face"], picture.named["melon"]] + picture.all("bag"):
+        assert not any(part in picture.tracks for part in element.iter())
+
+
+def check_bags_are_held_up(picture):
+    bags, handles, hands = picture.all("bag"), picture.all("handle"), picture.all("hand")
+    assert len(bags) == len(handles) >= 2
+    edges = [points(numbers(bag.find(SVG + "path").get("d"))) for bag in bags]
+
+    # This looks between the keyframes as well as at them.
+    moments = 2 * max(len(values) - 1 for _, values in picture.tracks.values())
+    for moment in range(moments):
+        phase = moment / moments
+        limbs = [picture.limb(name, phase) for name in ("arm-left", "arm-right", "leg-left")]
+        fists = [picture.place(hand, phase)[0] for hand in hands]
+        [mouth] = picture.place(picture.named["face"], phase, [-23j])
+        [throat] = picture.place(picture.named["arm-left"], phase, [-196j])
+        for bag, handle, edge in zip(bags, handles, edges):
+            assert picture.place(bag, phase, edge) == picture.place(handle, phase, edge)
+            assert max(point.imag for point in picture.place(bag, phase, edge)) < GROUND, phase
+            [hook] = picture.place(handle, phase)
+            assert (
+                any(abs(hook - point) < 1 for point in fists + [mouth, throat])
+                or any(distance_to_line(hook, limb) < 16 for limb in limbs)
+            ), (phase, [distance_to_line(hook, limb) for limb in limbs])
+
+
+def check_pucker_follows(picture, name):
+    burdens = picture.all("bag") + [picture.named["melon"]]
+    [heaviest] = [each for each in burdens if name in "".join(each.itertext())]
+    edge = points(numbers(heaviest.find(SVG + "path").get("d")))
+    for phase in (n / 50 for n in range(50)):
+        [middle] = picture.place(heaviest, phase, [sum(edge) / len(edge)])
+        assert abs(picture.place(picture.named["pucker"], phase)[0] - middle) < 12
+
+
+for seed, items in enumerate([["melon"], ["tea"], WEEKLY[:4], WEEKLY[:11], WEEKLY]):
+    picture = Picture(items, seed)
+    check_everything_is_carried(picture, items)
+    check_loop_closes(picture)
+    check_face_and_bags_never_change(picture)
+    check_bags_are_held_up(picture)
+
+check_pucker_follows(Picture(["tea", "5 kg flour", "jam", "melon"], 1), "flour")
+check_pucker_follows(Picture(["tea", "5 kg flour", "jam", "6 kg melon"], 1), "melon")
+
+wholesale = [f"{n} {WEEKLY[n % len(WEEKLY)]}" for n in range(20_000)]
+check_everything_is_carried(Picture(wholesale, 1), wholesale)
