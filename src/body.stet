@@ -109,7 +109,7 @@ pub fn Pose.melon(self) -> Point {
   Arm { elbow, hand, .. } = @right
   roll = @melon_roll
   contact = if roll < 1.0 { shoulder.mix(elbow, roll) } else { elbow.mix(hand, roll - 1.0) }
-  outward = at(-0.5, -0.87)
+  outward = at(-0.42, -0.91)
     .mix(across(shoulder, elbow), ease(roll / 0.4))
     .mix(across(elbow, hand), ease((roll - 0.7) / 0.6))
     .mix(at(0, -1), ease((roll - 1.6) / 0.4))

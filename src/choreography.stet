@@ -170,12 +170,12 @@ fn Stage.find_key(edit self) {
   @wait(4)
   @move_to(at_key(rest, 48), 8)
   @move_to(Pose { ..rest, key_turn: 110 }, 8)
-  @move_to(Pose { ..rest.with_arm(:right, at(-160, -176), at(-204, -278)), key_turn: 180 }, 7)
+  @move_to(Pose { ..rest.with_arm(:right, at(-140, -126), at(-170, -230)), key_turn: 180 }, 7)
   @wait(16)
 
   // Craning away from the melon is what lets it go.
   eager = Pose { ..rest, head_tilt: 9, key_turn: 90.0 - rest.lean }
-  for (gap, ticks) in [(40.0, 12), (7.0, 20)] {
+  for (gap, ticks) in [(46.0, 12), (16.0, 20)] {
     hand = eager.on_torso(body.keyhole + at(body.key_length + gap, 0))
     elbow = geometry.joint(Side.right.shoulder(), hand, body.arm_bone, -0.25)
     @move_to(eager.with_arm(:right, elbow, hand), ticks)

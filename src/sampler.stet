@@ -77,7 +77,7 @@ pub fn stitch(items: [Text], seed: Int) -> Text uses markup.any_html {
     linen.pucker(path_of(load.heaviest(), frames, hangings), time),
     linen.wooden_frame(),
     scenery.border(edit taste),
-    scenery.house(one_of([Floss.teal, :indigo, :madder, :pine], edit taste), edit taste),
+    scenery.house(one_of([Floss.teal, :indigo, :madder, :plum], edit taste), edit taste),
     lettering.alphabet([:madder, :indigo, :pine]),
     lettering.motto(choose_motto(edit taste), one_of([Floss.madder, :indigo], edit taste)),
     person.leg(:right),

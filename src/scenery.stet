@@ -12,7 +12,7 @@ pub table Motif | chart: Str {
   key           | "...yyy... ..y...y.. ..y...y.. ...yyy... ....y.... ....y.... ....yyy.. ....y.... ....yyy.."
   melon         | "......... ......... GrrrrrrrG GrkrrrkrG GgrrkrrgG .GgrrrgG. ..GgggG.. ...GGG... ........."
   tulip         | "..p.p.p.. ..ppppp.. ..pprpp.. ...ppp... G...G...G GG..G..GG .GG.G.GG. ..GGGGG.. ....G...."
-  bag           | "...nnn... ..n...n.. ..n...n.. .ooooooo. .ooowooo. .oowwwoo. .ooowooo. .ooooooo. ..ooooo.."
+  basket        | "...nnn... ..n...n.. .n.....n. .nrrgyyn. nnnnnnnnn .nynynyn. .ynynyny. ..ynyny.. ..nnnnn.."
   heart         | "......... .rr...rr. rprr.rrrr rprrrrrrr rrrrrrrrr .rrrrrrr. ..rrrrr.. ...rrr... ....r...."
 }
 
