@@ -33,3 +33,13 @@ test "a list that can't be used is refused" with scenarios {
 test "a failed save is reported" with scenarios {
   with_tool(() => { expect run_command("list -o no/such/folder").exit_code == 3 })
 }
+
+test "the seed is 1 unless another is given" with scenarios {
+  with_tool(() => {
+    usual = run_command("list").stdout
+    other = run_command("list -s 2")
+    expect run_command("list --seed 1").stdout == usual
+    expect other.exit_code == 0 and other.stdout != usual
+    expect run_command("list --seed soon").exit_code == 2
+  })
+}
