@@ -20,3 +20,15 @@
    manoeuvres.
 
 ## Other rules
+- A comma always separates two things, unless it's between digits, as in "1,5 kg".
+- Each entry is stitched once, whatever its amount. An amount changes only the weight.
+- An entry's last familiar English word decides what it looks like, but anything in a tin or a jar
+  is a tin or a jar.
+- There are two to eight bags, filled evenly in the list's order. A bag is empty only if there are
+  fewer than two things to bag.
+- "Whatever is heaviest" is the heaviest whole bag, or the melon if no bag outweighs it.
+- Freeing the left hand always uses an elbow, the knee, the neck and the teeth, even if one bag has
+  to try all four.
+- The melon rolls down the arm without ever leaving it, so it too is carried throughout. The key is
+  pocketed on the way to the catch.
+- A list that's empty or isn't UTF-8 is refused, and so is saving over the list's own file.
