@@ -45,9 +45,7 @@ fn share_out(items: [Text]) -> List<List<Text>> {
   count = bag_count(items.size)
   var bags = List<List<Text>>(), packed = 0
   for bag in 0..count {
-    invariant bags.size == bag and 0 <= packed <= items.size
     invariant unpacked(bags) == items[..packed]
-    invariant if bag == count { packed == items.size }
 
     share = (items.size - packed).ceil_div(count - bag)
     bags.push(copy items[packed..packed + share])

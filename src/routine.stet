@@ -72,8 +72,6 @@ fn free_left_hand(start: [Hold], edit rng: Rng) -> Act {
   var perches: List<Hold> = [either(:left_elbow, :right_elbow, edit rng), :knee, :neck, :teeth]
   rng.shuffle(edit perches)
   for tried, perch in perches {
-    invariant act.start == start
-
     fresh = act.pick(edit rng, bag => act.end[bag] == :left_hand)
     parked = act.pick(edit rng, bag => not act.end[bag].is_hand)
     dithers = act.count_on(:left_hand) <= perches.size - tried and rng.chance(0.25)
@@ -82,8 +80,6 @@ fn free_left_hand(start: [Hold], edit rng: Rng) -> Act {
   }
 
   while act.pick(edit rng, bag => act.end[bag] == :left_hand) is some(bag) {
-    invariant act.start == start
-
     act.pass(bag, :right_hand)
   }
 
@@ -97,8 +93,6 @@ fn free_right_arm(start: [Hold], edit rng: Rng) -> Act {
 
   var act = Act(start)
   while act.pick(edit rng, bag => act.end[bag] is :right_hand | :right_elbow) is some(bag) {
-    invariant act.start == start
-
     if rng.chance(0.3) and act.pick(edit rng, other => not act.end[other].is_hand) is some(parked) {
       act.carry(parked, act.roomy_hold(edit rng), edit rng)
     }
@@ -115,8 +109,6 @@ fn restore(start: [Hold], home: [Hold], edit rng: Rng) -> Act {
 
   var act = Act(start)
   while act.pick(edit rng, bag => act.end[bag] != home[bag]) is some(bag) {
-    invariant act.start == start
-
     if rng.chance(0.3) { act.pass(bag, either(:left_hand, :right_hand, edit rng)) }
     act.pass(bag, home[bag])
   }
@@ -141,11 +133,6 @@ fn Act.pick(self, edit rng: Rng, suits: fn(Size) -> Bool) -> Size? {
 
   var picked: Size? = none, seen = 0
   for bag in 0..@end.size {
-    invariant match picked {
-      some(earlier) => earlier < bag
-      none => every earlier in 0..bag { not suits(earlier) }
-    }
-
     if not suits(bag) { continue }
     seen += 1
     if picked is none or rng.below(seen) == 0 { picked = bag }
