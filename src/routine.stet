@@ -16,7 +16,7 @@ pub table Hold | is_hand: Bool | room: F64 {
 
 // A bag changes places only by way of a hand, which either gives it or takes it.
 pub type Pass { pub readonly bag: Size, pub readonly from: Hold, pub readonly to: Hold }
-  claim @from != @to and (@from.is_hand or @to.is_hand)
+  claim @from != @to and (@from is :left_hand | :right_hand or @to is :left_hand | :right_hand)
 
 // A run of passes. `start` and `end` say where each bag hangs before and after them.
 pub type Act {
