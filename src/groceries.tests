@@ -22,7 +22,35 @@ test "an amount sets the weight" {
   expect grams_of("6 x 1.5 litres water") == 9000.0
 }
 
-test "other numbers don't" {
+test "mg, gr and fl oz are units" {
+  expect grams_of("500mg aspirin") == 0.5
+  expect grams_of("200gr cheese") == 200.0
+  expect grams_of(each("12 fl oz cream", "cream 12 FL. OZ.")) == grams_of("12 oz cream")
+}
+
+test "a comma groups thousands only before three digits and a small unit" {
+  expect grams_of(each("1,500 g rice", "1,500ml milk", "1,500,000 mg salt")) == 1500.0
+  expect grams_of("1,500.5 grams rice") == 1500.5
+  expect grams_of(each("1,50 g yeast", "1,5000 g yeast")) == 1.5
+  expect grams_of("1,200 kg flour") == 1200.0
+  expect grams_of("1,500 cl wine") == 15.0
+  expect grams_of("1,500 melons") == 2700.0
+}
+
+test "a whole number and a fraction are their sum" {
+  expect grams_of(each("1 1/2 kg flour", "1½ kg flour", "1 ½kg flour")) == 1500.0
+  expect grams_of("½ kg potatoes") == 500.0
+  expect grams_of("melon ¼.") == 450.0
+  expect grams_of("2 1/2 dozen eggs") == 1800.0
+  expect grams_of("1 1/2% milk") == grams_of("milk")
+}
+
+test "a fraction is multiplied by a number that isn't whole, or isn't next to it" {
+  expect grams_of("3{each(" x ", " × ", "*", " (")}{each("1/2", "½")} kg flour") == 1500.0
+  expect grams_of("2.5 1/2 kg flour") == 1250.0
+}
+
+test "other numbers don't set the weight" {
   expect grams_of(each("2% milk", "0 milk", "1/0 milk", "milk...", "infinity milk")) == 1030.0
 }
 

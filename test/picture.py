@@ -133,5 +133,15 @@ for seed, items in enumerate([["melon"], ["tea"], WEEKLY[:4], WEEKLY[:11], WEEKL
 check_pucker_follows(Picture(["tea", "5 kg flour", "jam", "melon"], 1), "flour")
 check_pucker_follows(Picture(["tea", "5 kg flour", "jam", "6 kg melon"], 1), "melon")
 
+for heaviest, items in [
+    ("1 kg flour", ["500mg aspirin", "200gr cheese", "12 fl oz cream", "1 kg flour"]),
+    ("1,500 g rice", ["1,500 g rice", "1,200 kg flour"]),
+    ("1 1/2 kg flour", ["1 1/2 kg flour", "1.2 kg rice"]),
+    ("1½ kg flour", ["1½ kg flour", "1.2 kg rice", "½ kg potatoes"]),
+]:
+    picture = Picture(items, 1)
+    check_everything_is_carried(picture, items)
+    check_pucker_follows(picture, heaviest)
+
 wholesale = [f"{n} {WEEKLY[n % len(WEEKLY)]}" for n in range(20_000)]
 check_everything_is_carried(Picture(wholesale, 1), wholesale)
