@@ -1,0 +1,82 @@
+// These tests draw amounts, write them down as a shopper might, and have them read back.
+import ./groceries { grams_of }
+import ./packing
+import ./shopping
+
+data Measure { grams: F64, spellings: List<Text>, is_grouped: Bool = false }
+
+const measures: List<Measure> = [
+  Measure { grams: 0.001, spellings: ["mg"], is_grouped: true },
+  Measure { grams: 1, spellings: ["g", "gr", "gram", "Grams", "ml"], is_grouped: true },
+  Measure { grams: 10, spellings: ["cl"] },
+  Measure { grams: 1000, spellings: ["kg", "kilos", "L", "litres"] },
+  Measure { grams: 28, spellings: ["oz", "fl oz", "fl. oz.", "floz"] },
+  Measure { grams: 454, spellings: ["lb", "pounds"] },
+  Measure { grams: 568, spellings: ["pt", "pints"] },
+  Measure { grams: 3785, spellings: ["gal"] },
+]
+
+type Notation = point | comma | thousandths | slash | glyph | spaced_glyph
+type Whole = Int where 0 <= it <= 2_000_000
+type Quarters = Int where 0 <= it <= 3
+type Packs = Int where 1 <= it <= 48
+
+// Such as "6 x 1½ kg flour" or "tea 1,500g".
+data Measured {
+  packs: Packs,
+  whole: Whole,
+  quarters: Quarters,
+  notation: Notation,
+  groups_thousands: Bool,
+  unit: u8,
+  spelling: u8,
+  is_spaced: Bool,
+  is_amount_first: Bool,
+} where whole + quarters > 0
+
+fn Measured.measure(self) -> Measure { measures[Int(@unit) % measures.size] }
+
+fn Measured.grams(self) -> F64 {
+  F64(@packs) * (F64(@whole) + F64(@quarters) / 4.0) * @measure().grams
+}
+
+fn Measured.number(self) -> Text {
+  is_grouped = @measure().is_grouped
+  whole = if @groups_thousands and is_grouped { @whole.with_commas() } else { "{@whole}" }
+  if @quarters == 0 { return whole }
+  lead = if @whole == 0 { "" } else { whole[..] }
+  match @notation {
+    :point => "{whole}.{25 * @quarters}"
+    :comma => "{whole},{25 * @quarters}"
+    :thousandths => "{whole}{if is_grouped { "." } else { "," }}{250 * @quarters}"
+    :slash => "{lead} {["1/4", "1/2", "3/4"][@quarters - 1]}"
+    :glyph => "{lead}{["¼", "½", "¾"][@quarters - 1]}"
+    :spaced_glyph => "{lead} {["¼", "½", "¾"][@quarters - 1]}"
+  }
+}
+
+fn Measured.entry(self, thing: Str) -> Text {
+  packs = if @packs == 1 { "" } else { "{@packs} x " }
+  unit = @measure().spellings[Int(@spelling) % @measure().spellings.size]
+  amount = "{packs}{@number()}{if @is_spaced { " " } else { "" }}{unit}"
+  if @is_amount_first { "{amount} {thing}" } else { "{thing} {amount}" }
+}
+
+test "an amount weighs what it says, however it's written" (amount: Measured) {
+  entry = amount.entry(each("flour", "eggs", "quince paste"))
+  expect grams_of(entry).is_near(amount.grams(), 1e-9 * amount.grams())
+}
+
+test "nothing that's carried outweighs what the linen puckers toward" (
+  tea: Measured,
+  rice: Measured,
+  melon: Measured,
+) {
+  list = "{tea.entry("tea")}, {melon.entry("melon")}\n{rice.entry("rice")}"
+  chosen = match packing.pack(shopping.parse(list)).heaviest() {
+    :bag(bag) => [tea.grams(), rice.grams()][bag]
+    :melon => melon.grams()
+  }
+
+  for amount in [tea, rice, melon] { expect amount.grams() <= chosen * (1.0 + 1e-9) }
+}
