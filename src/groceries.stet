@@ -35,19 +35,21 @@ pub table Kind | usual: F64 | each: F64 | words: Str {
   unfamiliar   | 500        | 250       | ""
 }
 
-table Unit   | grams: F64 | words: Str {
-  gram       | 1          | "g gram ml"
-  centilitre | 10         | "cl"
-  kilogram   | 1000       | "kg kilo kilogram l litre liter"
-  ounce      | 28         | "oz ounce"
-  pound      | 454        | "lb pound"
-  pint       | 568        | "pt pint"
-  gallon     | 3785       | "gal gallon"
+// Before a unit that `groups` thousands, 1,500 is 1500. Before any other, it's one and a half.
+table Unit   | grams: F64 | groups: Bool | words: Str {
+  milligram  | 0.001      | true         | "mg"
+  gram       | 1          | true         | "g gr gram ml"
+  centilitre | 10         | false        | "cl"
+  kilogram   | 1000       | false        | "kg kilo kilogram l litre liter"
+  ounce      | 28         | false        | "oz ounce floz"
+  pound      | 454        | false        | "lb pound"
+  pint       | 568        | false        | "pt pint"
+  gallon     | 3785       | false        | "gal gallon"
 }
 
 // The last familiar word decides, so orange juice is no orange. But a tin of anything is a tin.
 pub fn kind_of(item: Str) -> Kind {
-  kinds = words_of(item).filter_map(word => kind_named(word))
+  kinds = words_of(item).filter(word => not is_mark(word)).filter_map(word => kind_named(word))
   if kinds.has(:tin) { return :tin }
   if kinds.has(:jar) { return :jar }
   kinds.last() else :unfamiliar
@@ -55,17 +57,17 @@ pub fn kind_of(item: Str) -> Kind {
 
 fn kind_named(word: Str) -> Kind? { Kind.all.first_where(kind => is_among(word, kind.words)) }
 
-// Understands "potatoes", "6 eggs", "a dozen eggs", "5kg flour" and "2 x 1.5 l water".
+// Understands "potatoes", "6 eggs", "a dozen eggs", "1½kg flour" and "2 x 1.5 l water".
 pub fn grams_of(item: Str) -> F64 {
-  words = words_of(item)
+  words = with_fractions_joined(words_of(item)).filter(word => not is_mark(word))
   var count: F64? = none, measure: F64? = none
   for at, word in words {
     if word == "dozen" { count = (count else 1.0) * 12.0 }
-    number = number_in(word) else continue
+    if not is_figure(word) { continue }
     next = words.get(at + 1) else ""
-    match Unit.all.first_where(unit => is_among(next, unit.words)) {
-      some(unit) => measure = number * unit.grams
-      none => if next != "%" { count = number }
+    match leading_unit(words[at + 1..]) {
+      some(unit) => measure = grams_in(word, unit) else measure
+      none => if next != "%" { count = number_in(word) else count }
     }
   }
 
@@ -73,11 +75,75 @@ pub fn grams_of(item: Str) -> F64 {
   if count is some(times) { times * (measure else kind.each) } else { measure else kind.usual }
 }
 
-fn number_in(word: Str) -> F64? {
-  if not word.bytes.any(byte => byte.is_digit()) { return none }
-  (above, below) = word.cut('/')
-  number = (try above.replace(",", ".").to_float()) / (try (below else "1").to_float())
+fn leading_unit(words: [Text]) -> Unit? {
+  name = match words {
+    ["fl", ".", next, ..] | ["fl", next, ..] => "fl{next}"
+    else => try words.first()
+  }
+
+  Unit.all.first_where(unit => is_among(name, unit.words))
+}
+
+fn grams_in(figure: Str, unit: Unit) -> F64? {
+  number = if unit.groups { number_in(ungrouped(figure)) } else { number_in(figure) }
+  (try number) * unit.grams
+}
+
+// Drops each comma that has exactly three digits after it.
+fn ungrouped(figure: Str) -> Text {
+  var plain = ""
+  for at, piece in figure.split(',').list() {
+    if at > 0 and piece.bytes.skip(0, digits) != 3 { plain.push(',') }
+    plain.add(piece)
+  }
+
+  plain
+}
+
+// Makes one word of "1" and "1/2".
+fn with_fractions_joined(words: [Text]) -> List<Text> {
+  var joined = List<Text>()
+  for at, word in words {
+    if is_mixed_number(words, at - 1) { continue }
+    joined.push(if is_mixed_number(words, at) { "{word} {words[at + 1]}" } else { word })
+  }
+
+  joined
+}
+
+// Whether the word at `at` is a whole number, and the next is a fraction.
+fn is_mixed_number(words: [Text], at: Int) -> Bool {
+  whole = words.get(at) else return false
+  fraction = words.get(at + 1) else return false
+  is_fraction(fraction) and is_digits(ungrouped(whole))
+}
+
+fn is_fraction(word: Str) -> Bool {
+  if word is "¼" | "½" | "¾" { return true }
+  (above, some(below)) = word.cut('/') else return false
+  is_digits(above) and is_digits(below.trim_suffix(".")) and number_in(word) is not none
+}
+
+const digits = ascii_set("0123456789")
+
+fn is_digits(word: Str) -> Bool {
+  not word.is_empty() and word.bytes.all(byte => byte.is_digit())
+}
+
+// Whether it's written as a number, even as one that's no amount, such as "0" or "1.2.3".
+fn is_figure(word: Str) -> Bool {
+  word.chars.any(c => c.is_digit() or class_of(c) == :fraction)
+}
+
+fn number_in(figure: Str) -> F64? {
+  spelled = figure.replace("¼", " 1/4").replace("½", " 1/2").replace("¾", " 3/4")
+  number = spelled.words().filter_map(term => quotient_in(term)).sum()
   if number > 0.0 and number.is_finite() { number } else { none }
+}
+
+fn quotient_in(term: Str) -> F64? {
+  (above, below) = term.cut('/')
+  (try above.replace(",", ".").to_float()) / (try (below else "1").to_float())
 }
 
 fn is_among(word: Str, singulars: Str) -> Bool {
@@ -87,23 +153,28 @@ fn is_among(word: Str, singulars: Str) -> Bool {
   })
 }
 
-type CharClass = letter | numeral | percent | other
+type CharClass = letter | numeral | fraction | percent | space | mark
 
 fn class_of(c: Char) -> CharClass {
   match c {
     '0'..='9' | '.' | ',' | '/' => :numeral
+    '¼' | '½' | '¾' => :fraction
     '%' => :percent
-    else => if unicode.is_letter(c) { :letter } else { :other }
+    else => if unicode.is_letter(c) { :letter } else if c.is_space() { :space } else { :mark }
   }
 }
 
-// Splits "2x Crème" into "2", "x" and "creme".
+fn is_mark(word: Str) -> Bool { word.chars.all(c => class_of(c) == :mark) }
+
+// Splits "2× 1½l Crème" into "2", "×", "1½", "l" and "creme". Each mark is a word of its own, which
+// is how "2 × 1/2" differs from "2 1/2".
 fn words_of(item: Str) -> List<Text> {
-  var spaced = "", previous = CharClass.other
+  var spaced = "", previous = CharClass.space
   for c in text_search.fold(item).chars {
     class = class_of(c)
-    if class != previous { spaced.push(' ') }
-    if class != :other { spaced.push_char(c) }
+    continues = class == previous or (previous == :numeral and class == :fraction)
+    if class == :mark or not continues { spaced.push(' ') }
+    if class != :space { spaced.push_char(c) }
     previous = class
   }
 
