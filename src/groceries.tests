@@ -54,6 +54,22 @@ test "other numbers don't set the weight" {
   expect grams_of(each("2% milk", "0 milk", "1/0 milk", "milk...", "infinity milk")) == 1030.0
 }
 
+test "a price is no amount" {
+  price = each("£12.99", "$ 3", "8,50 €", "3€", "(£1,299.99)", "€0", "£2½", "£2 1/2", "2 ½ €")
+  expect grams_of("wine {price}") == grams_of("wine")
+  expect grams_of("eggs 6 {price}") == 360.0
+}
+
+test "an amount beside a price still counts" {
+  expect grams_of(each("£3 1/2 kg flour", "£3 ½kg flour", "£1½ 500 g flour")) == 500.0
+  expect grams_of(each("eggs 6 € 2", "2 € (6 eggs)", "2€ - 6 eggs", "eggs 6 3€ 2€")) == 360.0
+  expect grams_of("apples x6 {each("£2/kg", "£1.20/100g", "2€/kg")}") == 960.0
+}
+
+test "a sign takes the number after it, sooner than the one before" {
+  expect grams_of("2{each("€", "€ ", " €", " € ")}6 eggs") == grams_of("2 eggs")
+}
+
 test "every word names just one kind" {
   kind = each(Kind.all)
   for word in kind.words.words() { expect kind_of(word) == kind }

@@ -134,6 +134,7 @@ check_pucker_follows(Picture(["tea", "5 kg flour", "jam", "melon"], 1), "flour")
 check_pucker_follows(Picture(["tea", "5 kg flour", "jam", "6 kg melon"], 1), "melon")
 
 for heaviest, items in [
+    ("2 kg flour", ["wine £12.99", "wine 8,50 €", "2 kg flour"]),
     ("1 kg flour", ["500mg aspirin", "200gr cheese", "12 fl oz cream", "1 kg flour"]),
     ("1,500 g rice", ["1,500 g rice", "1,200 kg flour"]),
     ("1 1/2 kg flour", ["1 1/2 kg flour", "1.2 kg rice"]),
