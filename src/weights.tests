@@ -80,3 +80,57 @@ test "nothing that's carried outweighs what the linen puckers toward" (
 
   for amount in [tea, rice, melon] { expect amount.grams() <= chosen * (1.0 + 1e-9) }
 }
+
+type Sign = pound | dollar | euro
+
+// Such as "£12.99" or "8,50 €".
+data Price {
+  sign: Sign,
+  whole: Whole,
+  cents: u8?,
+  has_comma: Bool,
+  is_spaced: Bool,
+  is_sign_first: Bool,
+}
+
+fn Price.written(self) -> Text {
+  sign = ["£", "$", "€"][Int(@sign)]
+  gap = if @is_spaced { " " } else { "" }
+  point = if @has_comma { "," } else { "." }
+  number = "{@whole}{@cents.map(cents => "{point}{Int(cents % 100).zero_pad(2)}") else ""}"
+  if @is_sign_first { "{sign}{gap}{number}" } else { "{number}{gap}{sign}" }
+}
+
+test "a price at the end of any text leaves its weight alone" (entry: Text, price: Price) {
+  expect grams_of("{entry} {price.written()}") == grams_of(entry)
+}
+
+const jumble: List<Text> =
+  "tea eggs x × dozen % g kg fl oz 2 6 80 1,500 1.5 1/2 ½ 1½ £3 4€ (£5)".words().map(word => word)
+
+test "a price at the end of a jumble of amounts and prices leaves its weight alone" (
+  picks: List<u8>,
+  price: Price,
+) {
+  entry = picks.map(pick => jumble[Int(pick) % jumble.size]).join(" ")
+  expect grams_of("{entry} {price.written()}") == grams_of(entry)
+}
+
+test "a price between any two words leaves an entry's weight alone" (
+  amount: Measured,
+  price: Price,
+) {
+  entry = each(amount.entry("flour"), "{amount.number()} eggs", "tea x {amount.packs}")
+  words = entry.words().list()
+  for at in 0..=words.size {
+    before = words[..at].join(" ")
+    after = words[at..].join(" ")
+
+    // In "2 € 6 eggs", the owner's rule makes 6 the price.
+    if not price.is_sign_first and after.chars.first() is some('0'..='9' | '¼' | '½' | '¾') {
+      continue
+    }
+
+    expect grams_of("{before} {price.written()} {after}") == grams_of(entry)
+  }
+}
