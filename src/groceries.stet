@@ -59,7 +59,7 @@ fn kind_named(word: Str) -> Kind? { Kind.all.first_where(kind => is_among(word, 
 
 // Understands "potatoes", "6 eggs", "a dozen eggs", "1½kg flour" and "2 x 1.5 l water".
 pub fn grams_of(item: Str) -> F64 {
-  words = with_fractions_joined(words_of(item)).filter(word => not is_mark(word))
+  words = with_fractions_joined(without_prices(words_of(item))).filter(word => not is_mark(word))
   var count: F64? = none, measure: F64? = none
   for at, word in words {
     if word == "dozen" { count = (count else 1.0) * 12.0 }
@@ -73,6 +73,35 @@ pub fn grams_of(item: Str) -> F64 {
 
   kind = kind_of(item)
   if count is some(times) { times * (measure else kind.each) } else { measure else kind.usual }
+}
+
+fn without_prices(words: [Text]) -> List<Text> {
+  var prices = Set<Int>(), letters_follow = false
+
+  // This goes backward, so that in "9€ 8€" the first sign finds the 8 already taken.
+  for at, word in reverse words {
+    if word.chars.any(c => class_of(c) == :letter) { letters_follow = true }
+    if word is not "£" | "$" | "€" { continue }
+    prices.add(at)
+    next = words.get(at + 1) else ""
+    if is_figure(next) and not next.starts_with("/") and not prices.has(at + 1) {
+      prices.add(at + 1)
+
+      // The half is part of the price in "wine £3 1/2", but not in "£3 1/2 kg flour".
+      if is_mixed_number(words, at + 1) and not letters_follow { prices.add(at + 2) }
+    } else if is_figure(words.get(at - 1) else "") {
+      prices.add(at - 1)
+      if is_mixed_number(words, at - 2) { prices.add(at - 2) }
+    }
+  }
+
+  var rest = List<Text>()
+  for at, word in words {
+    // A slash stays behind, or "apples x6 £2/kg" would become 6 kg.
+    if not prices.has(at) { rest.push(word) } else if word.has('/') { rest.push("/") }
+  }
+
+  rest
 }
 
 fn leading_unit(words: [Text]) -> Unit? {

@@ -63,7 +63,7 @@ test "a price is no amount" {
 test "an amount beside a price still counts" {
   expect grams_of(each("£3 1/2 kg flour", "£3 ½kg flour", "£1½ 500 g flour")) == 500.0
   expect grams_of(each("eggs 6 € 2", "2 € (6 eggs)", "2€ - 6 eggs", "eggs 6 3€ 2€")) == 360.0
-  expect grams_of("apples x6 {each("£2/kg", "£1.20/100g", "2€/kg")}") == 960.0
+  expect grams_of("apples x6 {each("£2/kg", "£1.20/100g", "2€/kg", "2€/100g")}") == 960.0
 }
 
 test "a sign takes the number after it, sooner than the one before" {
