@@ -54,6 +54,22 @@ test "other numbers don't set the weight" {
   expect grams_of(each("2% milk", "0 milk", "1/0 milk", "milk...", "infinity milk")) == 1030.0
 }
 
+test "with no unit, a number above 12 describes the packet" {
+  expect grams_of("{each("80", "13", "12½", "12.5")} tea bags") == grams_of("tea bags")
+  expect grams_of("24 fish fingers") == grams_of("fish fingers")
+  expect grams_of("200 napkins size L") == grams_of("napkins")
+  expect grams_of("20 tins of tomatoes") == grams_of("tins of tomatoes")
+  expect grams_of(each("2 x 80 tea bags", "80 tea bags x2")) == 800.0
+}
+
+test "smaller counts, dozens, measured packs, eggs, fruit and vegetables are counted" {
+  expect grams_of("12 tea bags") == 4800.0
+  expect grams_of("13 dozen biscuits") == 62400.0
+  expect grams_of(each("24 x 330 ml beer", "330 ml beer x24")) == 7920.0
+  expect grams_of("30 eggs") == 1800.0
+  expect grams_of(each("20 plums", "20 mushrooms")) == 5000.0
+}
+
 test "a price is no amount" {
   price = each("£12.99", "$ 3", "8,50 €", "3€", "(£1,299.99)", "€0", "£2½", "£2 1/2", "2 ½ €")
   expect grams_of("wine {price}") == grams_of("wine")

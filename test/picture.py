@@ -134,11 +134,14 @@ check_pucker_follows(Picture(["tea", "5 kg flour", "jam", "melon"], 1), "flour")
 check_pucker_follows(Picture(["tea", "5 kg flour", "jam", "6 kg melon"], 1), "melon")
 
 for heaviest, items in [
+    ("5 kg potatoes", ["80 tea bags", "24 fish fingers", "5 kg potatoes"]),
     ("2 kg flour", ["wine £12.99", "wine 8,50 €", "2 kg flour"]),
     ("1 kg flour", ["500mg aspirin", "200gr cheese", "12 fl oz cream", "1 kg flour"]),
     ("1,500 g rice", ["1,500 g rice", "1,200 kg flour"]),
     ("1 1/2 kg flour", ["1 1/2 kg flour", "1.2 kg rice"]),
     ("1½ kg flour", ["1½ kg flour", "1.2 kg rice", "½ kg potatoes"]),
+    ("30 eggs", ["30 eggs", "1.5 kg flour"]),
+    ("24 x 330 ml beer", ["24 x 330 ml beer", "5 kg potatoes"]),
 ]:
     picture = Picture(items, 1)
     check_everything_is_carried(picture, items)
