@@ -1,5 +1,5 @@
 // These tests draw amounts, write them down as a shopper might, and have them read back.
-import ./groceries { grams_of }
+import ./groceries { Kind, grams_of }
 import ./packing
 import ./shopping
 
@@ -79,6 +79,22 @@ test "nothing that's carried outweighs what the linen puckers toward" (
   }
 
   for amount in [tea, rice, melon] { expect amount.grams() <= chosen * (1.0 + 1e-9) }
+}
+
+const sold_singly =
+  "egg melon apple orange lemon banana grape pineapple carrot leek lettuce potato onion tomato"
+
+test "a bare number counts anything up to 12, and then only eggs, fruit and vegetables" (
+  number: Whole,
+  is_amount_first: Bool,
+) {
+  kind = each(Kind.all)
+  thing = kind.words.words().first() else "widgets"
+  for count in [number + 1, 12, 13] {
+    entry = if is_amount_first { "{count} {thing}" } else { "{thing} x{count}" }
+    is_counted = count <= 12 or sold_singly.words().has(thing)
+    expect grams_of(entry) == if is_counted { F64(count) * kind.each } else { kind.usual }
+  }
 }
 
 type Sign = pound | dollar | euro
