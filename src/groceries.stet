@@ -57,22 +57,63 @@ pub fn kind_of(item: Str) -> Kind {
 
 fn kind_named(word: Str) -> Kind? { Kind.all.first_where(kind => is_among(word, kind.words)) }
 
+// A bigger number is taken to describe the packet, as in "80 tea bags".
+const max_bare_count = 12.0
+
 // Understands "potatoes", "6 eggs", "a dozen eggs", "1½kg flour" and "2 x 1.5 l water".
 pub fn grams_of(item: Str) -> F64 {
   words = with_fractions_joined(without_prices(words_of(item))).filter(word => not is_mark(word))
-  var count: F64? = none, measure: F64? = none
+  kind = kind_of(item)
+  measure = measure_in(words)
+  is_limited = measure is none and not is_sold_singly(kind, words)
+  match count_in(words, is_limited) {
+    some(count) => count * (measure else kind.each)
+    none => measure else kind.usual
+  }
+}
+
+// The grams of the last number that has a unit.
+fn measure_in(words: [Text]) -> F64? {
+  for at, word in reverse words {
+    if not is_figure(word) { continue }
+    unit = leading_unit(words[at + 1..]) else continue
+    number = if unit.groups { number_in(ungrouped(word)) } else { number_in(word) }
+    if number is some(units) { return units * unit.grams }
+  }
+
+  none
+}
+
+fn count_in(words: [Text], is_limited: Bool) -> F64? {
+  var count: F64? = none
   for at, word in words {
     if word == "dozen" { count = (count else 1.0) * 12.0 }
     if not is_figure(word) { continue }
+    number = number_in(word) else continue
     next = words.get(at + 1) else ""
-    match leading_unit(words[at + 1..]) {
-      some(unit) => measure = grams_in(word, unit) else measure
-      none => if next != "%" { count = number_in(word) else count }
-    }
+    if next == "%" or leading_unit(words[at + 1..]) is not none { continue }
+    if number <= max_bare_count or next == "dozen" or not is_limited { count = number }
   }
 
-  kind = kind_of(item)
-  if count is some(times) { times * (measure else kind.each) } else { measure else kind.usual }
+  count
+}
+
+// Fruit and vegetables that have no drawing of their own.
+const other_produce = """
+  apricot avocado coconut cranberry date fig gooseberry kiwi lychee mandarin mango nectarine papaya
+  plum pomegranate quince rhubarb strawberry artichoke aubergine beet beetroot cauliflower chili
+  chilli eggplant fennel mushroom okra pepper pumpkin sprout squash swede sweetcorn fruit vegetable
+  """
+
+// Eggs, fruit and vegetables.
+fn is_sold_singly(kind: Kind, words: [Text]) -> Bool {
+  match kind {
+    :eggs | :melon | :apple | :orange | :lemon | :banana | :grapes | :pineapple => true
+    :carrot | :leek | :greens | :potato | :onion | :tomato => true
+    :baguette | :loaf | :milk | :cheese | :fish | :meat | :wine | :water => false
+    :tin | :jar | :sack | :box | :paper | :flowers => false
+    :unfamiliar => words.any(word => is_among(word, other_produce))
+  }
 }
 
 fn without_prices(words: [Text]) -> List<Text> {
@@ -111,11 +152,6 @@ fn leading_unit(words: [Text]) -> Unit? {
   }
 
   Unit.all.first_where(unit => is_among(name, unit.words))
-}
-
-fn grams_in(figure: Str, unit: Unit) -> F64? {
-  number = if unit.groups { number_in(ungrouped(figure)) } else { number_in(figure) }
-  (try number) * unit.grams
 }
 
 // Drops each comma that has exactly three digits after it.
