@@ -78,7 +78,7 @@ fn measure_in(words: [Text]) -> F64? {
     if not is_figure(word) { continue }
     unit = leading_unit(words[at + 1..]) else continue
     number = if unit.groups { number_in(ungrouped(word)) } else { number_in(word) }
-    if number is some(units) { return units * unit.grams }
+    if number is some(units) and units * unit.grams > 0.0 { return units * unit.grams }
   }
 
   none

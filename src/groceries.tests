@@ -92,3 +92,7 @@ test "every word names just one kind" {
 }
 
 test "anything has a weight" (item: Text) { expect grams_of(item) >= 0.0 }
+
+test "so does an endless count of an amount that rounds to nothing" {
+  expect grams_of("0.{"0".repeat(322)}1 mg x 1{"0".repeat(308)} dozen") > 0.0
+}
