@@ -1,12 +1,10 @@
 # Notes
 
 ## Open questions
-- **What slips if the list has no melon?** A melon anyway, bought on impulse. If the list has
-  melons, the first is the one that slips, and the others go in bags.
-- **Whose left?** The person's. They face us, so their left pocket is on our right.
-- **Can every list and seed have an order of its own?** Not strictly, since a loop of about a minute
-  has only so many. The order is drawn from the whole list and the seed, so two match only by
-  chance, which is likeliest with a list of one or two things.
+- **Which is the price in "2€ 6 eggs"?** The 6, since a sign takes the number after it, so this is
+  two eggs. That follows the owner's definition of a price, but may not be what the shopper meant.
+- **Should "80 tea bags 250 g" be 80 packs?** It is, since the limit of 12 is only for an entry with
+  no unit, and this reads just like "24 x 330 ml beer".
 
 ## What must always hold
 1. Everything on my list is carried, from the first moment to the last.
@@ -16,16 +14,29 @@
    into the right one.
 5. The loop closes without a jump, with everything hanging as it began.
 6. The face never changes.
-7. The same list and seed give me the same sampler, and another list or seed gives another order of
-   manoeuvres.
+7. The same list and seed give me the same sampler. The order of manoeuvres is drawn from the whole
+   list and the seed, so another list or seed gives another order, unless the two match by chance.
+8. The linen puckers toward whatever is heaviest, with my amounts read by the rules in README.md.
+9. Adding a price to an entry never changes what it weighs.
 
 ## Other rules
 - A comma always separates two things, unless it's between digits, as in "1,5 kg".
 - Each entry is stitched once, whatever its amount. An amount changes only the weight.
+- An entry has a unit only if a number comes before it, so "200 napkins size L" has none.
+- Only a space may come between a whole number and its fraction, or a price and its sign. So
+  "2 × 1/2 kg" is 1 kg, and "2€ (6 eggs)" is six eggs.
+- In "9€ 8€", both numbers are prices.
+- A fraction after a price and a space is part of the price only if no word comes later, as in
+  "wine £3 1/2". In "£3 1/2 kg flour" it's the amount.
+- Whatever is stitched as eggs, fruit or a vegetable is counted as that, even "20 apple pies". So are
+  common ones that come as parcels, such as plums. One that the program doesn't know isn't.
 - An entry's last familiar English word decides what it looks like, but anything in a tin or a jar
   is a tin or a jar.
 - There are two to eight bags, filled evenly in the list's order. A bag is empty only if there are
   fewer than two things to bag.
+- If the list has no melon, one is bought on impulse. If it has several, the first is the one that
+  slips, and the others go in bags.
+- Left is the person's left. They face us, so their left pocket is on our right.
 - "Whatever is heaviest" is the heaviest whole bag, or the melon if no bag outweighs it.
 - Freeing the left hand always uses an elbow, the knee, the neck and the teeth, even if one bag has
   to try all four.

@@ -18,6 +18,18 @@ no scripts or fonts. A viewer that can't animate shows the opening pose.
 - The list and `--seed` (1 by default) choose the manoeuvres, the colours, the border and the motto.
 - It exits with 2 for a list or an option that it can't use, and 3 if it can't write the sampler.
 
+## Amounts
+- The units are `mg`, `g`, `gr`, `kg`, `oz`, `lb`, `ml`, `cl`, `l`, `fl oz`, `pt` and `gal`, and most
+  can be spelled out. A fluid ounce weighs an ounce.
+- `½`, `¼`, `¾` and `1/2` are fractions. After a whole number they add to it, as in `1½` or `1 1/2`.
+- Before `mg`, `g`, `gr`, `gram` or `ml`, a comma with exactly three digits after it groups
+  thousands, so `1,500 g` is 1.5 kg. Any other comma in a number is a decimal point.
+- A price is no amount. It's a number just after `£`, `$` or `€`, or just before such a sign that has
+  no number after it, with or without a space.
+- **In an entry with no unit, a number above 12 counts only eggs, fruit and vegetables.** So `30 eggs`
+  are thirty eggs, but `80 tea bags` weigh the same as `tea bags`. Dozens always count, and so does
+  the 24 in `24 x 330 ml beer`.
+
 ## What's proved
 For every list and seed, if packing and planning finish:
 - Each thing that was read from the list is packed exactly as often as it's listed, in a bag or as
@@ -27,8 +39,9 @@ For every list and seed, if packing and planning finish:
 - Each act starts where the one before ended, and the last puts every bag back where it began.
 
 ## What's only tested
-That planning finishes, how a list is read and weighed, that different lists and seeds give
-different orders, and everything about how the plan is acted out and drawn:
+That planning finishes, how a list is read and weighed, that a price doesn't change a weight, that
+different lists and seeds give different orders (two may match by chance), and everything about how
+the plan is acted out and drawn:
 - No bag touches the ground, however heavy it is.
 - Every handle is on an arm, a hand, the raised knee, the neck or the mouth. It changes support only
   where two touch, or by sliding down a forearm.
