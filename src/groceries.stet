@@ -47,9 +47,11 @@ table Unit   | grams: F64 | groups: Bool | words: Str {
   gallon     | 3785       | false        | "gal gallon"
 }
 
+pub fn kind_of(item: Str) -> Kind { kind_in(words_of(item)) }
+
 // The last familiar word decides, so orange juice is no orange. But a tin of anything is a tin.
-pub fn kind_of(item: Str) -> Kind {
-  kinds = words_of(item).filter(word => not is_mark(word)).filter_map(word => kind_named(word))
+fn kind_in(words: [Text]) -> Kind {
+  kinds = words.filter_map(word => if is_letters(word) { kind_named(word) } else { none })
   if kinds.has(:tin) { return :tin }
   if kinds.has(:jar) { return :jar }
   kinds.last() else :unfamiliar
@@ -63,7 +65,7 @@ const max_bare_count = 12.0
 // Understands "potatoes", "6 eggs", "a dozen eggs", "1½kg flour" and "2 x 1.5 l water".
 pub fn grams_of(item: Str) -> F64 {
   words = with_fractions_joined(without_prices(words_of(item))).filter(word => not is_mark(word))
-  kind = kind_of(item)
+  kind = kind_in(words)
   measure = measure_in(words)
   is_limited = measure is none and not is_sold_singly(kind, words)
   match count_in(words, is_limited) {
@@ -121,7 +123,7 @@ fn without_prices(words: [Text]) -> List<Text> {
 
   // This goes backward, so that in "9€ 8€" the first sign finds the 8 already taken.
   for at, word in reverse words {
-    if word.chars.any(c => class_of(c) == :letter) { letters_follow = true }
+    if is_letters(word) { letters_follow = true }
     if word is not "£" | "$" | "€" { continue }
     prices.add(at)
     next = words.get(at + 1) else ""
@@ -229,6 +231,7 @@ fn class_of(c: Char) -> CharClass {
   }
 }
 
+fn is_letters(word: Str) -> Bool { word.chars.all(c => class_of(c) == :letter) }
 fn is_mark(word: Str) -> Bool { word.chars.all(c => class_of(c) == :mark) }
 
 // Splits "2× 1½l Crème" into "2", "×", "1½", "l" and "creme". Each mark is a word of its own, which
