@@ -185,6 +185,8 @@ fn Stage.find_key(edit self) {
 // The melon sets off down the arm. The hand has to be empty to catch it, and the nearest place to
 // put a key is a pocket.
 fn Stage.save_melon(edit self) {
+  require not @holds.has(:right_hand) and not @holds.has(:right_elbow)
+
   for (roll, ticks) in [(0.16, 4), (0.04, 4), (0.3, 5)] {
     @move_to(Pose { ..@now.pose, melon_roll: roll }, ticks)
   }

@@ -109,6 +109,14 @@ test "a hand that's busy with a pocket, the key or the melon has no bag" (
   }
 }
 
+test "no bag hangs in the rolling melon's way" (bags: BagCount, seed: Int) {
+  for frame in performed(bags, seed).filter(frame => frame.pose.melon_roll > 0.0) {
+    for support in frame.supports {
+      expect support is not :hold(:right_hand | :right_elbow) | :forearm(:right, _)
+    }
+  }
+}
+
 test "the key changes hands only at its pocket, and the melon never leaves the arm" (
   bags: BagCount,
   seed: Int,

@@ -49,6 +49,9 @@ pub fn plan(bags: BagCount, edit rng: Rng) -> Routine {
   claim not result.freeing_left.end.has(:left_hand)
   claim not result.freeing_right.end.has(:right_hand)
 
+  // So is the right elbow, which the melon rolls over.
+  claim not result.freeing_right.end.has(:right_elbow)
+
   // Each act takes up where the one before left off, and that includes the first.
   claim result.freeing_right.start == result.freeing_left.end
   claim result.restoring.start == result.freeing_right.end
