@@ -60,7 +60,16 @@ fn Stage.move_to(edit self, pose: Pose, ticks: Int) {
 }
 
 fn Stage.act_out(edit self, act: Act) {
-  for pass in act.passes { @hand_over(pass) }
+  proved require @holds == act.start
+  claim @holds == act.end
+
+  for made, pass in act.passes {
+    invariant @holds == routine.after(act.start, act.passes[..made])
+
+    @hand_over(pass)
+  }
+
+  proof routine.passes_lead_to_end(act)
 }
 
 fn Stage.hand_over(edit self, pass: Pass) {
@@ -129,7 +138,7 @@ fn Stage.slide(edit self, pass: Pass, side: Side, ready: Pose) {
 
 // Rummages, turns the pocket inside out, considers it, and tucks it back in.
 fn Stage.search_left_pocket(edit self) {
-  require not @holds.has(:left_hand)
+  proved require not @holds.has(:left_hand)
 
   rest = at_rest(@holds)
   peering = Pose { ..rest, head_tilt: 12 }
@@ -162,7 +171,7 @@ fn at_key(pose: Pose, height: F64 = 0) -> Pose {
 
 // Draws the key, holds it up, and very nearly gets it into the lock.
 fn Stage.find_key(edit self) {
-  require not @holds.has(:right_hand)
+  proved require not @holds.has(:right_hand)
 
   rest = at_rest(@holds)
   @move_to(at_key(rest), 11)
@@ -185,7 +194,7 @@ fn Stage.find_key(edit self) {
 // The melon sets off down the arm. The hand has to be empty to catch it, and the nearest place to
 // put a key is a pocket.
 fn Stage.save_melon(edit self) {
-  require not @holds.has(:right_hand) and not @holds.has(:right_elbow)
+  proved require not @holds.has(:right_hand) and not @holds.has(:right_elbow)
 
   for (roll, ticks) in [(0.16, 4), (0.04, 4), (0.3, 5)] {
     @move_to(Pose { ..@now.pose, melon_roll: roll }, ticks)

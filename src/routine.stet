@@ -26,6 +26,29 @@ pub type Act {
 }
   claim leads_to(@start, @passes, @end)
 
+// Where the bags hang once these passes have been made.
+pub spec fn after(start: [Hold], passes: [Pass]) -> [Hold] {
+  claim result.size == start.size
+
+  last = passes.last() else return start
+  before = after(start, passes[..passes.size - 1])
+  if last.bag < before.size { before.with_item_at(last.bag, last.to) } else { before }
+}
+
+// Whoever makes an act's passes leaves the bags where the act says.
+pub proof fn passes_lead_to_end(act: Act) {
+  claim after(act.start, act.passes) == act.end
+
+  prove every bag in 0..act.start.size { after(act.start, act.passes)[bag] == act.end[bag] } by {
+    bag_arrives(bag, act.start, act.passes, act.end[bag])
+  }
+}
+
+proof fn bag_arrives(bag: Int, start: [Hold], passes: [Pass], end: Hold) {
+  require 0 <= bag < start.size, bag_travels(bag, start[bag], passes, end)
+  claim after(start, passes)[bag] == end
+}
+
 // Each pass takes its bag from where it really hangs, and no other bag moves meanwhile.
 spec fn leads_to(start: [Hold], passes: [Pass], end: [Hold]) -> Bool {
   start.size == end.size
@@ -39,23 +62,27 @@ spec fn bag_travels(bag: Int, start: Hold, passes: [Pass], end: Hold) -> Bool {
   last.to == end and bag_travels(bag, start, earlier, last.from)
 }
 
-pub data Routine { freeing_left: Act, freeing_right: Act, restoring: Act }
+pub type Routine {
+  pub readonly freeing_left: Act,
+  pub readonly freeing_right: Act,
+  pub readonly restoring: Act,
+}
+  claim @freeing_left.start.has(:left_hand) and @freeing_left.start.has(:right_hand)
+
+  // Each hand is free by the time it's wanted.
+  claim not @freeing_left.end.has(:left_hand)
+  claim not @freeing_right.end.has(:right_hand)
+
+  // So is the right elbow, which the melon rolls over.
+  claim not @freeing_right.end.has(:right_elbow)
+
+  // Each act takes up where the one before left off, and that includes the first.
+  claim @freeing_right.start == @freeing_left.end
+  claim @restoring.start == @freeing_right.end
+  claim @freeing_left.start == @restoring.end
 
 pub fn plan(bags: BagCount, edit rng: Rng) -> Routine {
   claim result.freeing_left.start.size == bags
-  claim result.freeing_left.start.has(:left_hand) and result.freeing_left.start.has(:right_hand)
-
-  // Each hand is free by the time it's wanted.
-  claim not result.freeing_left.end.has(:left_hand)
-  claim not result.freeing_right.end.has(:right_hand)
-
-  // So is the right elbow, which the melon rolls over.
-  claim not result.freeing_right.end.has(:right_elbow)
-
-  // Each act takes up where the one before left off, and that includes the first.
-  claim result.freeing_right.start == result.freeing_left.end
-  claim result.restoring.start == result.freeing_right.end
-  claim result.freeing_left.start == result.restoring.end
 
   home = List.filled_by(bags, bag => if bag % 2 == 0 { Hold.left_hand } else { Hold.right_hand })
   prove home[0] == :left_hand and home[1] == :right_hand
