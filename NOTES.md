@@ -37,7 +37,8 @@
 - If the list has no melon, one is bought on impulse. If it has several, the first is the one that
   slips, and the others go in bags.
 - Left is the person's left. They face us, so their left pocket is on our right.
-- "Whatever is heaviest" is the heaviest whole bag, or the melon if no bag outweighs it.
+- "Whatever is heaviest" is the heaviest whole bag, or the melon if no bag outweighs it. Of bags
+  that tie, it's the first. A melon bought on impulse weighs 900 g.
 - Freeing the left hand always uses an elbow, the knee, the neck and the teeth, even if one bag has
   to try all four.
 - The melon rolls down the arm without ever leaving it, so it too is carried throughout. The key is

@@ -64,6 +64,9 @@ const max_bare_count = 12.0
 
 // Understands "potatoes", "6 eggs", "a dozen eggs", "1½kg flour" and "2 x 1.5 l water".
 pub fn grams_of(item: Str) -> F64 {
+  // So it's never NaN, which would be neither heavier nor lighter than anything.
+  claim result >= 0.0
+
   words = with_fractions_joined(without_prices(words_of(item))).filter(word => not is_mark(word))
   kind = kind_in(words)
   measure = measure_in(words)
@@ -76,6 +79,8 @@ pub fn grams_of(item: Str) -> F64 {
 
 // The grams of the last number that has a unit.
 fn measure_in(words: [Text]) -> F64? {
+  claim if result is some(grams) { grams > 0.0 }
+
   for at, word in reverse words {
     if not is_figure(word) { continue }
     unit = leading_unit(words[at + 1..]) else continue
@@ -87,8 +92,12 @@ fn measure_in(words: [Text]) -> F64? {
 }
 
 fn count_in(words: [Text], is_limited: Bool) -> F64? {
+  claim if result is some(count) { count > 0.0 }
+
   var count: F64? = none
   for at, word in words {
+    invariant if count is some(number) { number > 0.0 }
+
     if word == "dozen" { count = (count else 1.0) * 12.0 }
     if not is_figure(word) { continue }
     number = number_in(word) else continue
@@ -203,6 +212,8 @@ fn is_figure(word: Str) -> Bool {
 }
 
 fn number_in(figure: Str) -> F64? {
+  claim if result is some(number) { number > 0.0 }
+
   spelled = figure.replace("¼", " 1/4").replace("½", " 1/2").replace("¾", " 3/4")
   number = spelled.words().filter_map(term => quotient_in(term)).sum()
   if number > 0.0 and number.is_finite() { number } else { none }

@@ -55,14 +55,49 @@ fn share_out(items: [Text]) -> List<List<Text>> {
   bags
 }
 
+// What a bag weighs, with everything that's in it, or what the melon does.
+spec fn Load.weight_of(self, burden: Burden) -> F64 {
+  match burden {
+    :bag(bag) => if bag < @bags.size {
+      @bags[bag].sum(item => groceries.grams_of(item))
+    } else {
+      0.0
+    }
+    :melon => if @listed_melon is some(melon) { groceries.grams_of(melon) } else { 900.0 }
+  }
+}
+
 pub fn Load.bag_grams(self) -> List<F64> {
+  claim result.size == @bags.size
+  claim every bag, grams in result { identical(grams, @weight_of(:bag(bag))) }
+  claim every grams in result { grams >= 0.0 }
+
   @bags.map(bag => bag.sum(item => groceries.grams_of(item)))
 }
 
 pub fn Load.heaviest(self) -> Burden {
+  // Nothing that's carried outweighs it.
+  claim every bag in 0..@bags.size { @weight_of(:bag(bag)) <= @weight_of(result) }
+  claim @weight_of(:melon) <= @weight_of(result)
+
+  // A bag has to outweigh the melon and every earlier bag, so a tie goes to those.
+  claim if result is :bag(chosen) {
+    chosen < @bags.size
+      and @weight_of(result) > @weight_of(:melon)
+      and every bag in 0..chosen { @weight_of(:bag(bag)) < @weight_of(result) }
+  }
+
   var heaviest = Burden.melon
   var most = @listed_melon.map(melon => groceries.grams_of(melon)) else impulse_melon_grams
   for bag, grams in @bag_grams() {
+    invariant identical(most, @weight_of(heaviest))
+    invariant every earlier in 0..bag { @weight_of(:bag(earlier)) <= most }
+    invariant if heaviest is :bag(chosen) {
+      chosen < bag
+        and most > @weight_of(:melon)
+        and every earlier in 0..chosen { @weight_of(:bag(earlier)) < most }
+    }
+
     if grams > most {
       heaviest = :bag(bag)
       most = grams

@@ -133,6 +133,9 @@ for seed, items in enumerate([["melon"], ["tea"], WEEKLY[:4], WEEKLY[:11], WEEKL
 check_pucker_follows(Picture(["tea", "5 kg flour", "jam", "melon"], 1), "flour")
 check_pucker_follows(Picture(["tea", "5 kg flour", "jam", "6 kg melon"], 1), "melon")
 
+# Two things share a bag, and together outweigh the heaviest single thing and the melon.
+check_pucker_follows(Picture(["5 kg flour", "tea", "3 kg rice", "3 kg oats", "4 kg melon"] + ["jam"] * 6, 1), "rice")
+
 for heaviest, items in [
     ("5 kg potatoes", ["80 tea bags", "24 fish fingers", "5 kg potatoes"]),
     ("2 kg flour", ["wine £12.99", "wine 8,50 €", "2 kg flour"]),
