@@ -1,12 +1,17 @@
 // Reads a shopping list as people write one.
-import unicode
 
 // Returns the things on the list, in order, without their bullets.
 pub fn parse(text: Str) -> List<Text> {
+  // Each entry gives one thing, unless there's nothing to it but a bullet and spaces. The claims
+  // below say that none of these three steps loses anything else.
+  claim result
+    == entries(text.trim_prefix("\u{feff}"))
+      .map(entry => without_bullet(single_spaced(entry)))
+      .filter(item => not item.is_blank())
+
   var items = List<Text>()
   for entry in entries(text.trim_prefix("\u{feff}")) {
-    words = unicode.split_where(entry, c => c.is_space()).filter(word => not word.is_empty())
-    item = without_bullet(words.join(" "))
+    item = without_bullet(single_spaced(entry))
     if not item.is_blank() { items.push(item) }
   }
 
@@ -14,8 +19,13 @@ pub fn parse(text: Str) -> List<Text> {
 }
 
 fn entries(text: Str) -> List<Str> {
+  claim result == written(text, text.size)
+
   var found = List<Str>(), start = 0
   for at in 0..text.size {
+    invariant start <= at
+    invariant found + [text.bytes[start..at]] == written(text, at)
+
     if is_separator(text.bytes, at) {
       found.push(text[start..at])
       start = at + 1
@@ -35,11 +45,42 @@ fn is_separator(text: [u8], at: Size) -> Bool {
   }
 }
 
+fn single_spaced(entry: Str) -> Text {
+  claim words_in(utf8_chars(result)) == words_in(utf8_chars(entry))
+
+  var spaced = "", is_in_word = false
+  spec var done: [Int] = []
+  for c in entry.chars {
+    invariant done + utf8_chars(_rest) == utf8_chars(entry)
+    invariant words_in(utf8_chars(spaced)) == words_in(done)
+    invariant is_in_word == ends_in_word(done)
+    invariant if spaced.is_empty() { not is_in_word } else { ends_in_word(utf8_chars(spaced)) }
+
+    spec done = done + [Int(c)]
+    if not c.is_space() {
+      if not is_in_word and not spaced.is_empty() { spaced.push(' ') }
+      spaced.push_char(c)
+    }
+
+    is_in_word = not c.is_space()
+  }
+
+  spaced
+}
+
 fn without_bullet(entry: Str) -> Text {
+  claim entry.bytes.ends_with(result) and is_lead_in(entry.bytes[..entry.size - result.size])
+
   var rest = entry
   if entry.cut(' ') is (first, some(after)) and is_numbering(first) { rest = after }
   for bullet in ["-", "*", "•", "[ ]", "[]", "[x]", "[X]"] {
-    rest = rest.trim_prefix(bullet).trim()
+    invariant entry.bytes.ends_with(rest) and is_lead_in(entry.bytes[..entry.size - rest.size])
+
+    spec start = entry.size - rest.size
+    unmarked = rest.trim_prefix(bullet)
+    rest = unmarked.trim_start()
+    proof lead_in_grows(entry, start, entry.size - unmarked.size)
+    proof lead_in_grows(entry, entry.size - unmarked.size, entry.size - rest.size)
   }
 
   rest
@@ -48,4 +89,80 @@ fn without_bullet(entry: Str) -> Text {
 fn is_numbering(word: Str) -> Bool {
   digits = word.strip_suffix(".") else word.strip_suffix(")") else return false
   digits.to_u64() is not none
+}
+
+// The rest says, for the claims above, what reading a list may and may not drop.
+
+// What the shopper wrote between separators, in the first `end` bytes. Each byte either starts a
+// new entry or is added to the last one.
+spec fn written(text: [u8], end: Int) -> [[u8]] {
+  claim result.size > 0
+
+  if end <= 0 or end > text.size { return [[]] }
+  before = written(text, end - 1)
+  last = before.size - 1
+  if separates(text, end - 1) {
+    before + [[]]
+  } else {
+    before[..last] + [before[last] + [text[end - 1]]]
+  }
+}
+
+spec fn separates(text: [u8], at: Int) -> Bool {
+  is_in_number = text.get(at - 1) is some('0'..='9') and text.get(at + 1) is some('0'..='9')
+  text.get(at) is some('\n' | '\r' | ';') or (text.get(at) is some(',') and not is_in_number)
+}
+
+// The runs of characters between spaces.
+spec fn words_in(chars: [Int]) -> [[Int]] {
+  claim if ends_in_word(chars) { result.size > 0 }
+
+  last = chars.last() else return []
+  earlier = chars[..chars.size - 1]
+  words = words_in(earlier)
+  if is_white_space(last) { return words }
+  if not ends_in_word(earlier) { return words + [[last]] }
+  words[..words.size - 1] + [words[words.size - 1] + [last]]
+}
+
+spec fn ends_in_word(chars: [Int]) -> Bool {
+  chars.last() is some(last) and not is_white_space(last)
+}
+
+spec fn is_white_space(c: Int) -> Bool {
+  is_blank_char(c) and c is not 0x200b..=0x200d | 0x2060 | 0xfeff
+}
+
+// A number such as "12. " or "3) ", or nothing, and then any bullets and boxes.
+spec fn is_lead_in(text: [u8]) -> Bool {
+  decreases text.size
+
+  text.size == 0
+    or is_item_number(text)
+    or any at in 0..text.size { is_bullet_or_space(text[at..]) and is_lead_in(text[..at]) }
+}
+
+spec fn is_item_number(text: [u8]) -> Bool {
+  text.size > 2
+    and (text.ends_with(". ") or text.ends_with(") "))
+    and every c in text[..text.size - 2] { '0' <= c <= '9' }
+}
+
+spec fn is_bullet_or_space(text: [u8]) -> Bool {
+  text == "-"
+    or text == "*"
+    or text == "•"
+    or text == "[ ]"
+    or text == "[]"
+    or text == "[x]"
+    or text == "[X]"
+    or every c in text { c.is_space() }
+}
+
+proof fn lead_in_grows(text: [u8], from: Int, to: Int) {
+  require 0 <= from <= to <= text.size
+  require is_lead_in(text[..from]), is_bullet_or_space(text[from..to])
+  claim is_lead_in(text[..to])
+
+  prove text[..to][from..] == text[from..to] and text[..to][..from] == text[..from]
 }

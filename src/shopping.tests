@@ -1,3 +1,5 @@
+import unicode
+
 test "lines, commas and semicolons all separate things" {
   expect parse("milk\r\neggs, brown  bread;tea\n") == ["milk", "eggs", "brown bread", "tea"]
 }
@@ -16,4 +18,43 @@ expect parse("•\u{feff}").is_empty()
 
 test "no thing is blank, whatever is written" (text: Text) {
   expect parse(text).all(item => not item.is_blank())
+}
+
+// Some of these come close to being a separator, a bullet or numbering.
+const things: List<Text> = [
+  "milk", "x", "2", "2 eggs", "1,5 kg flour", "1.5 l water", "1 1/2 lb cheese", "7-Up", "eggs x 6",
+  "jam (2)", "No. 5 flour", "tea - green", "[organic] figs", "豆腐", "crème fraîche", "🍈",
+]
+
+const lead_ins: List<Text> = [
+  "", "- ", "-", "* ", "• ", "[ ] ", "- [x] ", "[X]", "3. ", "12) ", "1. [] ",
+]
+
+const spaces: List<Text> = [" ", "  ", "\t", "\u{a0}", " \u{3000}"]
+const separators: List<Text> = ["\n", "\r\n", "\r", ";", ", ", " ,", "\n\n", ",\n", "\n-\n"]
+
+data Line { thing: u8, lead_in: u8, space: u8, is_padded: Bool, separator: u8 }
+
+fn pick(options: [Text], choice: u8) -> Text { options[Int(choice) % options.size] }
+
+fn Line.written(self) -> Text {
+  padding = if @is_padded { " " } else { "" }
+  entry = "{padding}{pick(lead_ins, @lead_in)}{pick(things, @thing)}{padding}"
+  entry.replace(" ", pick(spaces, @space)) + pick(separators, @separator)
+}
+
+test "a list reads back as the things that were written, however it's laid out" (
+  lines: List<Line>,
+) {
+  list = each("", "\u{feff}") + lines.map(line => line.written()).join("")
+  expect parse(list) == lines.map(line => pick(things, line.thing))
+}
+
+// An x may be the tick in a box.
+fn letters_in(text: Str) -> List<Char> {
+  text.char_list().filter(c => unicode.is_letter(c) and c is not 'x' | 'X')
+}
+
+test "no letter is lost, whatever is written" (text: Text) {
+  expect letters_in(parse(text).join("")) == letters_in(text)
 }
