@@ -1,0 +1,66 @@
+"""Plays the built program's SVG as a viewer would. Points are complex numbers."""
+import cmath
+import math
+import os
+import re
+import subprocess
+import xml.etree.ElementTree as ET
+
+SVG = "{http://www.w3.org/2000/svg}"
+
+
+def numbers(text):
+    return [float(n) for n in re.findall(r"-?[\d.]+", text)]
+
+
+def points(flat):
+    return [complex(x, y) for x, y in zip(flat[::2], flat[1::2])]
+
+
+def distance_to_line(point, corners):
+    def to_segment(a, b):
+        along = ((point - a) / (b - a)).real if a != b else 0
+        return abs(point - a - (b - a) * min(max(along, 0), 1))
+
+    return min(map(to_segment, corners, corners[1:]))
+
+
+class Picture:
+    def __init__(self, items, seed):
+        command = [os.environ["PROGRAM"], "--seed", str(seed)]
+        self.root = ET.fromstring(subprocess.check_output(command, input="\n".join(items).encode()))
+        self.parent = {child: parent for parent in self.root.iter() for child in parent}
+        self.animations = self.root.findall(".//*[@values]")
+        self.tracks = {
+            self.parent[each]: (each.get("type"), [numbers(v) for v in each.get("values").split(";")])
+            for each in self.animations
+        }
+        self.named = {each.get("id"): each for each in self.root.findall(".//*[@id]")}
+
+    def all(self, name):
+        return self.root.findall(f".//*[@class='{name}']")
+
+    def value(self, element, phase):
+        values = self.tracks[element][1]
+        index, part = divmod(phase * (len(values) - 1), 1)
+        return [a + (b - a) * part for a, b in zip(values[int(index)], values[int(index) + 1])]
+
+    def place(self, element, phase, local=(0j,)):
+        """Where some points of an element are on the cloth, that far through the loop."""
+        factor, offset = 1, 0
+        while element is not self.root:
+            steps = re.findall(r"(\w+)\((.*?)\)", element.get("transform", ""))
+            for kind, fixed in reversed(steps):
+                value = self.value(element, phase) if element in self.tracks else numbers(fixed)
+                if kind == "translate":
+                    offset += complex(*value)
+                else:
+                    by = cmath.rect(1, math.radians(value[0])) if kind == "rotate" else value[0]
+                    factor, offset = factor * by, offset * by
+            element = self.parent[element]
+        return [point * factor + offset for point in local]
+
+    def limb(self, name, phase):
+        path = self.named[name][0]
+        root, before, joint, after, tip = self.place(path, phase, points(self.value(path, phase)))
+        return [root, before, (before + 2 * joint + after) / 4, after, tip]
