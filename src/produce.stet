@@ -19,25 +19,38 @@ pub fn definitions(items: [Text]) -> Html {
   Html.join(drawings)
 }
 
-// Piles things in the mouth of a bag. The more there are, the smaller each is stitched.
+// Piles things in the mouth of a bag, with the tallest at the back so that they hide nothing. The
+// more there are, the smaller each is stitched.
 pub fn heap(items: [Text], width: F64) -> Html {
   columns = min(items.size, (2 * items.size).isqrt() + 1)
+  var things = items.map(item => (item[..], groceries.kind_of(item)))
+  things.sort_by_int(((_, kind)) => height_of(kind))
   var pile = List<Html>()
-  for index, item in reverse items {
+  for index, (item, kind) in reverse things {
     row = index / columns
     in_row = min(columns, items.size - row * columns)
     spacing = 0.84 * width / F64(columns)
     scale = min(1.0, spacing / 26.0)
     x = (F64(index % columns) - F64(in_row - 1) / 2.0) * spacing
-    named: Html = "<g class='item'><title>{item}</title>{drawing(item)}</g>"
+    named: Html = "<g class='item'><title>{item}</title>{drawing(item, kind)}</g>"
     pile.push(svg.placed(named, at(x, -22.0 * scale * F64(row)), 44.0 * x / width, scale))
   }
 
   Html.join(pile)
 }
 
-fn drawing(item: Str) -> Html {
-  kind = groceries.kind_of(item)
+// Roughly how far a drawing rises above the mouth of its bag.
+table height_of(kind: Kind) -> Int {
+  :eggs or :tomato or :orange or :grapes     => 28
+  :apple or :lemon or :tin                   => 33
+  :melon or :loaf or :cheese or :greens or :potato or :onion or :jar or :paper => 38
+  :meat or :sack or :box or :unfamiliar      => 44
+  :milk or :banana                           => 52
+  :carrot or :pineapple or :fish or :flowers => 60
+  :baguette or :leek or :wine or :water      => 70
+}
+
+fn drawing(item: Str, kind: Kind) -> Html {
   if kind == :unfamiliar { parcel(item) } else { "<use href='#grocery-{kind}'/>" }
 }
 

@@ -17,7 +17,8 @@ def check_everything_is_carried(picture, items):
 
 def check_loop_closes(picture):
     assert len({(each.get("dur"), each.get("repeatCount")) for each in picture.animations}) == 1
-    for kind, values in picture.tracks.values():
+    for kind, written in picture.tracks.values():
+        values = [numbers(value) for value in written]
         assert len({len(value) for value in values}) == 1
         if kind == "rotate":
             assert abs(math.remainder(values[-1][0] - values[0][0], 360)) < 1e-6

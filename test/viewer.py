@@ -5,6 +5,7 @@ import os
 import re
 import subprocess
 import xml.etree.ElementTree as ET
+from functools import lru_cache
 
 SVG = "{http://www.w3.org/2000/svg}"
 
@@ -25,6 +26,11 @@ def distance_to_line(point, corners):
     return min(map(to_segment, corners, corners[1:]))
 
 
+def limb_line(path):
+    root, before, joint, after, tip = points(path)
+    return [root, before, (before + 2 * joint + after) / 4, after, tip]
+
+
 class Picture:
     def __init__(self, items, seed):
         command = [os.environ["PROGRAM"], "--seed", str(seed)]
@@ -32,7 +38,7 @@ class Picture:
         self.parent = {child: parent for parent in self.root.iter() for child in parent}
         self.animations = self.root.findall(".//*[@values]")
         self.tracks = {
-            self.parent[each]: (each.get("type"), [numbers(v) for v in each.get("values").split(";")])
+            self.parent[each]: (each.get("type"), each.get("values").split(";"))
             for each in self.animations
         }
         self.named = {each.get("id"): each for each in self.root.findall(".//*[@id]")}
@@ -43,24 +49,36 @@ class Picture:
     def value(self, element, phase):
         values = self.tracks[element][1]
         index, part = divmod(phase * (len(values) - 1), 1)
-        return [a + (b - a) * part for a, b in zip(values[int(index)], values[int(index) + 1])]
+        before, after = numbers(values[int(index)]), numbers(values[int(index) + 1])
+        return [a + (b - a) * part for a, b in zip(before, after)]
+
+    def opacity(self, element, phase):
+        is_fading = element in self.tracks and self.tracks[element][0] is None
+        return self.value(element, phase)[0] if is_fading else float(element.get("opacity"))
+
+    @lru_cache(maxsize=1024)
+    def transform(self, lineage, phase):
+        """The factor and the offset that some nested elements apply, outermost first."""
+        if not lineage:
+            return 1, 0
+        factor, offset = self.transform(lineage[:-1], phase)
+        element = lineage[-1]
+        for kind, fixed in re.findall(r"(\w+)\((.*?)\)", element.get("transform", "")):
+            value = self.value(element, phase) if element in self.tracks else numbers(fixed)
+            if kind == "translate":
+                offset += factor * complex(*value)
+            else:
+                factor *= cmath.rect(1, math.radians(value[0])) if kind == "rotate" else value[0]
+        return factor, offset
+
+    def lineage(self, element):
+        return (element,) if element is self.root else (*self.lineage(self.parent[element]), element)
 
     def place(self, element, phase, local=(0j,)):
         """Where some points of an element are on the cloth, that far through the loop."""
-        factor, offset = 1, 0
-        while element is not self.root:
-            steps = re.findall(r"(\w+)\((.*?)\)", element.get("transform", ""))
-            for kind, fixed in reversed(steps):
-                value = self.value(element, phase) if element in self.tracks else numbers(fixed)
-                if kind == "translate":
-                    offset += complex(*value)
-                else:
-                    by = cmath.rect(1, math.radians(value[0])) if kind == "rotate" else value[0]
-                    factor, offset = factor * by, offset * by
-            element = self.parent[element]
+        factor, offset = self.transform(self.lineage(element), phase)
         return [point * factor + offset for point in local]
 
     def limb(self, name, phase):
         path = self.named[name][0]
-        root, before, joint, after, tip = self.place(path, phase, points(self.value(path, phase)))
-        return [root, before, (before + 2 * joint + after) / 4, after, tip]
+        return self.place(path, phase, limb_line(self.value(path, phase)))
