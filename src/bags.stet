@@ -44,6 +44,25 @@ pub fn bag(items: [Text], hanging: Hanging, style: Style, time: Loop) -> Html {
   hung("<g class='bag'>{contents}{cloth}{hem}{badge}</g>", hanging, time)
 }
 
+// The same bags again, each to go in front of the others while it's handed over. Otherwise a bag
+// that always hangs in a bunch could have some of its things hidden for the whole loop.
+pub fn with_passes_in_front(bags: [Html], frames: [Frame], time: Loop) -> Html {
+  var behind = List<Html>(), in_front = List<Html>()
+  for bag, stitched in bags {
+    behind.push("<g id='bag-{bag}'>{stitched}</g>")
+    opacities = List.filled_by(frames.size, tick => {
+      F64(frames[..=tick].last_items(fade_ticks).count(frame => frame.passing == bag))
+        / F64(fade_ticks)
+    })
+
+    in_front.push(time.fading("<use href='#bag-{bag}'/>", opacities))
+  }
+
+  "{behind}<g pointer-events='none'>{in_front}</g>"
+}
+
+const fade_ticks = 4
+
 fn ornament(style: Style, size: BagSize) -> Html {
   half = 0.49 * size.width
   match style.ornament {

@@ -9,7 +9,12 @@ pub const ticks_per_second = 15
 // A bag on a forearm is sliding between the hand, at 0, and the elbow, at 1.
 pub type Support = hold(Hold) | forearm(Side, F64)
 
-pub data Frame { pose: Pose, supports: List<Support>, holds_key: Bool = false }
+pub data Frame {
+  pose: Pose,
+  supports: List<Support>,
+  passing: Size? = none,  // the bag that's being handed over
+  holds_key: Bool = false,
+}
 
 // Where on the cloth a bag hangs from. A bag has no position but this one.
 pub fn Frame.hook(self, bag: Size) -> Point {
@@ -75,6 +80,7 @@ fn Stage.act_out(edit self, act: Act) {
 fn Stage.hand_over(edit self, pass: Pass) {
   before = @holds
   @holds[pass.bag] = pass.to
+  @now.passing = pass.bag
   (hand, other) = if pass.from.is_hand { (pass.from, pass.to) } else { (pass.to, pass.from) }
   side = if hand == :left_hand { Side.left } else { Side.right }
 
@@ -94,6 +100,7 @@ fn Stage.hand_over(edit self, pass: Pass) {
 
   @move_to(at_rest(@holds).sagging(7), 11)
   @move_to(at_rest(@holds), 4)
+  @now.passing = none
 }
 
 // The pose in which one side's hand touches another hold.

@@ -59,6 +59,21 @@ test "bags change support one at a time, and only where the two supports touch" 
   })
 }
 
+test "the bag that goes in front is the one that's handed over, and each has a turn" (
+  bags: BagCount,
+  seed: Int,
+) {
+  frames = performed(bags, seed)
+  for bag in 0..bags {
+    expect frames.count(frame => frame.passing == bag) >= 2 * ticks_per_second
+    each_step(frames, (frame, next) => {
+      expect frame.supports[bag] == next.supports[bag] or next.passing == bag
+    })
+  }
+
+  expect frames.last_items(ticks_per_second).all(frame => frame.passing is none)
+}
+
 fn landmarks(frame: Frame) -> List<Point> {
   Hold.all.map(hold => frame.pose.on_cloth(frame.pose.hook(hold)))
 }

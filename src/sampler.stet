@@ -91,7 +91,7 @@ pub fn stitch(items: [Text], seed: Int) -> Text uses markup.any_html {
       person.head(),
       props.melon(load.listed_melon else "a melon that wasn't on the list", frames, time),
     ])),
-    Html.join(carried),
+    bags.with_passes_in_front(carried, frames, time),
     person.on_torso("{props.lining(frames, time)}{props.drawn_key(frames, time)}"),
     person.on_torso("{person.sleeve(:left)}{person.sleeve(:right)}"),
     Html.join(hangings.map(hanging => bags.handle(hanging, time))),

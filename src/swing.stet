@@ -50,7 +50,7 @@ pub fn hang(bag: Size, size: BagSize, frames: [Frame]) -> Hanging {
   Hanging { size, hooks, angles }
 }
 
-// Bags that hang together fan out, so that none is hidden.
+// Bags that hang together fan out, so that some of each shows.
 fn resting_angle(bag: Size, supports: [Support]) -> F64 {
   neighbours = supports.count(other => jostles(supports[bag], other)) - 1
   if neighbours == 0 { return 0.0 }

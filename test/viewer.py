@@ -37,6 +37,7 @@ class Picture:
         self.root = ET.fromstring(subprocess.check_output(command, input="\n".join(items).encode()))
         self.parent = {child: parent for parent in self.root.iter() for child in parent}
         self.animations = self.root.findall(".//*[@values]")
+        self.seconds = float(self.animations[0].get("dur").removesuffix("s"))
         self.tracks = {
             self.parent[each]: (each.get("type"), each.get("values").split(";"))
             for each in self.animations
