@@ -62,9 +62,12 @@ pub fn Figure.hand(self, side: Side) -> Html {
   cuff = satin(block(-22, -16, -12, 16), 0, @outfit.trim)
 
   // A hand goes into a pocket by shrinking into its cuff.
-  hand = @time.stretching(fist, arms.map(arm => at(1, 1) * (1.0 - arm.tucked)))
+  hand = @time.stretching(
+    "<g id='fist-{side}'>{fist}</g>",
+    arms.map(arm => at(1, 1) * (1.0 - arm.tucked)),
+  )
   aimed = @time.turning(
-    "<g class='hand'>{hand}{cuff}</g>",
+    "<g class='hand' id='hand-{side}'>{hand}{cuff}</g>",
     arms.map(arm => angle_of(arm.hand - arm.elbow)),
   )
   @time.moving(aimed, arms.map(arm => arm.hand))

@@ -13,12 +13,12 @@ pub fn pocket(side: Side, floss: Floss) -> Html {
     outline(shape, :white, 1.3),
     satin(block(-24, -1, 24, 6), 90, :white),
   ]
-  svg.placed(Html.join(parts), side.pocket())
+  svg.placed("<g id='pocket-{side}'>{parts}</g>", side.pocket())
 }
 
 pub fn lining(frames: [Frame], time: Loop) -> Html {
   shape = points([-20, 2, -6, -24, 24, -50, 56, -66, 74, -60, 78, -42, 58, -24, 34, -12, 20, 2])
-  cloth = Html.join([satin(shape, -38, :white), outline(shape, :charcoal)])
+  cloth: Html = "<g id='lining'>{satin(shape, -38, :white)}{outline(shape, :charcoal)}</g>"
   svg.placed(
     time.stretching(cloth, frames.map(frame => at(1, 1) * frame.pose.lining)),
     Side.left.pocket(),

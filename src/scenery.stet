@@ -74,7 +74,7 @@ fn door(paint: Floss) -> Html {
     "{satin(block(-44, -12, 44, 12), 90, :gold)}{outline(block(-35, -4, 35, 4), :walnut, 2)}"
   Html.join([
     work(chart, at(104, body.ground - square * cross_stitch.size_of(chart).y), square, paint),
-    svg.placed(lock, body.keyhole),
+    svg.placed("<g id='lock'>{lock}</g>", body.keyhole),
     svg.placed(letterbox, at(204, 668)),
   ])
 }
