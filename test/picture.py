@@ -26,6 +26,15 @@ def check_loop_closes(picture):
             assert values[-1] == values[0]
 
 
+def check_nothing_jumps_at_the_join(picture):
+    """Any animation can be made to end where it began, by a leap in its last step."""
+    last_step = 1 - 1 / max(len(values) - 1 for _, values in picture.tracks.values())
+    props = [picture.named[name] for name in ("face", "key", "melon", "lining", "pucker")]
+    for element in props + picture.all("bag") + picture.all("hand"):
+        before, after = (picture.place(element, phase, [0j, 100j]) for phase in (last_step, 0))
+        assert all(abs(end - start) < 2 for start, end in zip(before, after)), element.attrib
+
+
 def check_face_and_bags_never_change(picture):
     for element in [picture.named["face"], picture.named["melon"]] + picture.all("bag"):
         assert not any(part in picture.tracks for part in element.iter())
@@ -67,6 +76,7 @@ for seed, items in enumerate([["melon"], ["tea"], WEEKLY[:4], WEEKLY[:11], WEEKL
     picture = Picture(items, seed)
     check_everything_is_carried(picture, items)
     check_loop_closes(picture)
+    check_nothing_jumps_at_the_join(picture)
     check_face_and_bags_never_change(picture)
     check_bags_are_held_up(picture)
 
@@ -89,6 +99,10 @@ for heaviest, items in [
     picture = Picture(items, 1)
     check_everything_is_carried(picture, items)
     check_pucker_follows(picture, heaviest)
+
+# What's written is what's carried, however the list is laid out.
+untidy = Picture(["\ufeff1. milk\r", "2) 1,5\u00a0kg  flour; - [x] jam, jam\r", "", "• 7-Up,melon"], 1)
+check_everything_is_carried(untidy, ["milk", "1,5 kg flour", "jam", "jam", "7-Up", "melon"])
 
 wholesale = [f"{n} {WEEKLY[n % len(WEEKLY)]}" for n in range(20_000)]
 check_everything_is_carried(Picture(wholesale, 1), wholesale)
