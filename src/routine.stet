@@ -83,6 +83,7 @@ pub type Routine {
 
 pub fn plan(bags: BagCount, edit rng: Rng) -> Routine {
   claim result.freeing_left.start.size == bags
+  claim terminates
 
   home = List.filled_by(bags, bag => if bag % 2 == 0 { Hold.left_hand } else { Hold.right_hand })
   prove home[0] == :left_hand and home[1] == :right_hand
@@ -110,6 +111,8 @@ fn free_left_hand(start: [Hold], edit rng: Rng) -> Act {
   }
 
   while act.pick(edit rng, bag => act.end[bag] == :left_hand) is some(bag) {
+    decreases act.end.count(hold => hold == :left_hand)
+
     act.pass(bag, :right_hand)
   }
 
@@ -123,6 +126,8 @@ fn free_right_arm(start: [Hold], edit rng: Rng) -> Act {
 
   var act = Act(start)
   while act.pick(edit rng, bag => act.end[bag] is :right_hand | :right_elbow) is some(bag) {
+    decreases act.end.count(hold => hold is :right_hand | :right_elbow)
+
     if rng.chance(0.3) and act.pick(edit rng, other => not act.end[other].is_hand) is some(parked) {
       act.carry(parked, act.roomy_hold(edit rng), edit rng)
     }
@@ -139,11 +144,29 @@ fn restore(start: [Hold], home: [Hold], edit rng: Rng) -> Act {
 
   var act = Act(start)
   while act.pick(edit rng, bag => act.end[bag] != home[bag]) is some(bag) {
+    decreases strays(act.end, home, home.size)
+
+    spec before = act.end
     if rng.chance(0.3) { act.pass(bag, either(:left_hand, :right_hand, edit rng)) }
     act.pass(bag, home[bag])
+    proof one_less_stray(before, act.end, home, bag, home.size)
   }
 
   act
+}
+
+// How many of the first `bags` aren't at home.
+spec fn strays(holds: [Hold], home: [Hold], bags: Int) -> Int {
+  claim result >= 0
+
+  if bags <= 0 { return 0 }
+  strays(holds, home, bags - 1) + if holds.get(bags - 1) == home.get(bags - 1) { 0 } else { 1 }
+}
+
+proof fn one_less_stray(before: [Hold], now: [Hold], home: [Hold], bag: Int, bags: Int) {
+  require 0 <= bag < before.size, before.size == home.size
+  require before[bag] != home[bag], now == before.with_item_at(bag, home[bag])
+  claim strays(now, home, bags) == strays(before, home, bags) - if bag < bags { 1 } else { 0 }
 }
 
 fn either(first: Hold, second: Hold, edit rng: Rng) -> Hold {
@@ -157,7 +180,7 @@ fn Act.count_on(self, hold: Hold) -> Int { @end.count(each => each == hold) }
 // Returns any one of the bags that suit.
 fn Act.pick(self, edit rng: Rng, suits: fn(Size) -> Bool) -> Size? {
   claim match result {
-    some(bag) => bag < @end.size
+    some(bag) => bag < @end.size and suits(bag)
     none => every bag in 0..@end.size { not suits(bag) }
   }
 
