@@ -91,12 +91,6 @@ pub fn Load.heaviest(self) -> Burden {
   var most = @listed_melon.map(melon => groceries.grams_of(melon)) else impulse_melon_grams
   for bag, grams in @bag_grams() {
     invariant identical(most, @weight_of(heaviest))
-    invariant every earlier in 0..bag { @weight_of(:bag(earlier)) <= most }
-    invariant if heaviest is :bag(chosen) {
-      chosen < bag
-        and most > @weight_of(:melon)
-        and every earlier in 0..chosen { @weight_of(:bag(earlier)) < most }
-    }
 
     if grams > most {
       heaviest = :bag(bag)

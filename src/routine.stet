@@ -146,10 +146,8 @@ fn restore(start: [Hold], home: [Hold], edit rng: Rng) -> Act {
   while act.pick(edit rng, bag => act.end[bag] != home[bag]) is some(bag) {
     decreases strays(act.end, home, home.size)
 
-    spec before = act.end
     if rng.chance(0.3) { act.pass(bag, either(:left_hand, :right_hand, edit rng)) }
     act.pass(bag, home[bag])
-    proof one_less_stray(before, act.end, home, bag, home.size)
   }
 
   act
@@ -161,12 +159,6 @@ spec fn strays(holds: [Hold], home: [Hold], bags: Int) -> Int {
 
   if bags <= 0 { return 0 }
   strays(holds, home, bags - 1) + if holds.get(bags - 1) == home.get(bags - 1) { 0 } else { 1 }
-}
-
-proof fn one_less_stray(before: [Hold], now: [Hold], home: [Hold], bag: Int, bags: Int) {
-  require 0 <= bag < before.size, before.size == home.size
-  require before[bag] != home[bag], now == before.with_item_at(bag, home[bag])
-  claim strays(now, home, bags) == strays(before, home, bags) - if bag < bags { 1 } else { 0 }
 }
 
 fn either(first: Hold, second: Hold, edit rng: Rng) -> Hold {

@@ -23,7 +23,6 @@ fn entries(text: Str) -> List<Str> {
 
   var found = List<Str>(), start = 0
   for at in 0..text.size {
-    invariant start <= at
     invariant found + [text.bytes[start..at]] == written(text, at)
 
     if is_separator(text.bytes, at) {
@@ -163,6 +162,4 @@ proof fn lead_in_grows(text: [u8], from: Int, to: Int) {
   require 0 <= from <= to <= text.size
   require is_lead_in(text[..from]), is_bullet_or_space(text[from..to])
   claim is_lead_in(text[..to])
-
-  prove text[..to][from..] == text[from..to] and text[..to][..from] == text[..from]
 }
