@@ -5,6 +5,8 @@
   two eggs. That follows the owner's definition of a price, but may not be what the shopper meant.
 - **Should "80 tea bags 250 g" be 80 packs?** It is, since the limit of 12 is only for an entry with
   no unit, and this reads just like "24 x 330 ml beer".
+- **Must everything be in view all the time?** It isn't. Bags that hang together overlap, so a thing
+  may be behind another bag for most of the loop. It only has to come into view at some point.
 
 ## What must always hold
 1. Everything on my list is carried, from the first moment to the last.
@@ -18,9 +20,12 @@
    list and the seed, so another list or seed gives another order, unless the two match by chance.
 8. The linen puckers toward whatever is heaviest, with my amounts read by the rules in README.md.
 9. Adding a price to an entry never changes what it weighs.
+10. Everything on my list can be seen at some point in the loop, and is never lost behind its own
+    bag or the things packed with it.
 
 ## Other rules
 - A comma always separates two things, unless it's between digits, as in "1,5 kg".
+- Only LF and CR end a line. Any other kind of line break counts as a space.
 - Each entry is stitched once, whatever its amount. An amount changes only the weight.
 - An entry has a unit only if a number comes before it, so "200 napkins size L" has none.
 - Only a space may come between a whole number and its fraction, or a price and its sign. So
@@ -34,6 +39,8 @@
   is a tin or a jar.
 - There are two to eight bags, filled evenly in the list's order. A bag is empty only if there are
   fewer than two things to bag.
+- Within a bag, the tallest things stand at the back.
+- A bag comes in front of the others while it's handed over.
 - If the list has no melon, one is bought on impulse. If it has several, the first is the one that
   slips, and the others go in bags.
 - Left is the person's left. They face us, so their left pocket is on our right.

@@ -31,26 +31,49 @@ no scripts or fonts. A viewer that can't animate shows the opening pose.
   the 24 in `24 x 330 ml beer`.
 
 ## What's proved
-For every list and seed, if packing and planning finish:
-- Each thing that was read from the list is packed exactly as often as it's listed, in a bag or as
+These hold for every list and seed, unless the program stops with a panic.
+- **Reading.** The list is cut at every separator and nowhere else. Each entry gives one thing, in
+  order and with its words unchanged, except that numbering, bullets and boxes may go from its
+  front. An entry is dropped only if nothing but blanks is left.
+- **Packing.** Each thing that was read is packed exactly as often as it's listed, in a bag or as
   the loose melon.
-- In the plan, bags move one at a time, each from where it really hangs, and always to or from a hand.
-- Both hands start with bags. The first act empties the left one, and the second the right one.
-- Each act starts where the one before ended, and the last puts every bag back where it began.
+- **The heaviest.** Neither the melon nor any bag, with all that's in it, outweighs the one that's
+  chosen. A tie goes to the melon, and then to the earlier bag. Every entry weighs a number that's
+  0 or more, but that it's the right number is only tested.
+- **The plan.** Bags move one at a time, each from where it really hangs, and always to or from a
+  hand. Both hands start with bags. The first act empties the left one, and the second the right
+  hand and elbow. Each act starts where the one before ended, and the last puts every bag back where
+  it began. Planning can't go round for ever.
+- **The order of scenes.** The passes made so far have emptied the left hand when its pocket is
+  searched, the right hand when the key is drawn, and that hand and elbow when the melon slips.
+
+The proofs stop there. None is about a pose, a position on the cloth or the SVG, or about how one
+of these steps is joined to the next in `main` and `sampler`.
 
 ## What's only tested
-That planning finishes, how a list is read and weighed, that a price doesn't change a weight, that
-different lists and seeds give different orders (two may match by chance), and everything about how
-the plan is acted out and drawn:
+That nothing panics, that bullets and spare spaces are really removed, how an entry is weighed, that
+a price doesn't change a weight, that freeing the left hand uses an elbow, the knee, the neck and
+the teeth, that different lists and seeds give different orders (two may match by chance), and
+everything about how the plan is acted out and drawn.
+
+Drawn seeds check these on the frames:
 - No bag touches the ground, however heavy it is.
 - Every handle is on an arm, a hand, the raised knee, the neck or the mouth. It changes support only
   where two touch, or by sliding down a forearm.
-- The pocket, the key and the melon come in the right order, and the melon never leaves the arm.
-- Everything on the list is in the picture, the face never changes, the pucker follows the heaviest
-  thing, and the loop closes without a jump.
+- The pocket, the key and the melon come in the right order. The melon never leaves the arm, and no
+  bag is in its way.
 
-test/picture.py plays the built program's SVG, to check the rules about bags, the face and the loop
-on what's really drawn.
+Three scripts in test/ play the built program's SVG, for fixed lists and seeds. They use a small
+player of their own, and not a browser.
+- picture.py: everything on the list is in the picture, every bag is held up and off the ground, the
+  face never changes, the pucker follows the heaviest, and the loop closes without a jump.
+- story.py: the left pocket is searched and turned out. The key goes from the right pocket nearly to
+  the lock and back, in a hand with no bag. The melon rolls down the arm and is caught after that.
+  The lining, the key and the melon can each be seen when it matters.
+- seen.py: at least a tenth of each thing shows above its own bag and past the other things in it,
+  in lists of up to 200 (and a twentieth in one of 1,000). In lists of up to 100, a tenth also shows
+  past the other bags and the person, for about a second of the loop or more. A thing may be hidden
+  at other times, and in a list of thousands it's too small to make out.
 
 ## The code
 `shopping`, `groceries` and `packing` turn the list into bags. `routine` plans the manoeuvres, and
