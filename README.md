@@ -63,17 +63,18 @@ Drawn seeds check these on the frames:
 - The pocket, the key and the melon come in the right order. The melon never leaves the arm, and no
   bag is in its way.
 
-Three scripts in test/ play the built program's SVG, for fixed lists and seeds. They use a small
+Four scripts in test/ play the built program's SVG, for fixed lists and seeds. They use a small
 player of their own, and not a browser.
 - picture.py: everything on the list is in the picture, every bag is held up and off the ground, the
   face never changes, the pucker follows the heaviest, and the loop closes without a jump.
 - story.py: the left pocket is searched and turned out. The key goes from the right pocket nearly to
   the lock and back, in a hand with no bag. The melon rolls down the arm and is caught after that.
   The lining, the key and the melon can each be seen when it matters.
-- seen.py: at least a tenth of each thing shows above its own bag and past the other things in it,
-  in lists of up to 200 (and a twentieth in one of 1,000). In lists of up to 100, a tenth also shows
-  past the other bags and the person, for about a second of the loop or more. A thing may be hidden
-  at other times, and in a list of thousands it's too small to make out.
+- heaps.py: at least a tenth of each thing shows above its own bag and past the other things in it,
+  in lists of up to 200, and a twentieth in one of 1,000. In longer ones, things are too small to
+  make out.
+- seen.py: in lists of up to 100, a tenth of each thing also shows past the other bags and the
+  person, for about a second of the loop or more. It may be hidden at other times.
 
 ## The code
 `shopping`, `groceries` and `packing` turn the list into bags. `routine` plans the manoeuvres, and
