@@ -24,6 +24,10 @@ expect_exit 0 "$PROGRAM" < list
 expect_text out eggs
 cmp saved.svg out
 
+cp list original
+expect_exit 2 "$PROGRAM" -o list < list
+cmp list original
+
 expect_exit 2 "$PROGRAM" missing
 expect_text err 'no such file or folder'
 
