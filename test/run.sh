@@ -24,9 +24,28 @@ expect_exit 0 "$PROGRAM" < list
 expect_text out eggs
 cmp saved.svg out
 
+# However the list is given, and whatever it's called, only another file may be saved over.
 cp list original
-expect_exit 2 "$PROGRAM" -o list < list
-cmp list original
+ln -s list soft
+ln list hard
+names="list ./list soft hard"
+for given in $names; do
+  for operand in "$given" '' - /dev/stdin; do
+    for saved in $names; do
+      expect_exit 2 "$PROGRAM" $operand -o "$saved" < "$given"
+      expect_text err 'would overwrite the list'
+      cmp "$saved" original
+    done
+
+    cp original twin
+    expect_exit 0 "$PROGRAM" $operand -o twin < "$given"
+    cmp twin saved.svg
+  done
+done
+
+# Standard input isn't the list when a file is named.
+cp original twin
+expect_exit 0 "$PROGRAM" list -o twin < twin
 
 expect_exit 2 "$PROGRAM" missing
 expect_text err 'no such file or folder'
