@@ -50,4 +50,5 @@
   to try all four.
 - The melon rolls down the arm without ever leaving it, so it too is carried throughout. The key is
   pocketed on the way to the catch.
-- A list that's empty or isn't UTF-8 is refused, and so is saving over the list's own file.
+- A list that's empty or isn't UTF-8 is refused, and so is an `--out` that's the list's own file,
+  whether the list is named or comes by `<`. Through a pipe, the program can't tell.

@@ -15,21 +15,29 @@ Options is cli.Cli {
   list as "LIST", seed as "-s --seed N", out as "-o --out FILE"
 }
 
-fn would_overwrite_list(options: Options) -> Bool {
-  list = options.list?.path() else return false
-  out = options.out?.path() else return false
-  io.is_same_file(list, out)
-}
-
 table Refusal | message: LogLine {
   not_utf8    | "the list isn't UTF-8 text"
   empty       | "there's nothing on the list"
   same_file   | "--out would overwrite the list"
 }
 
+// Refuses a list that --out would replace, whether it's named or redirected to standard input.
+fn read_list(list: Path?, out: Path?) -> List<u8> {
+  if list is some(path) {
+    if out is some(saved) and io.is_same_file(path, saved) { fail Refusal.same_file }
+    return io.reader(path).read_all()
+  }
+
+  redirected = io.open_stdin() else return io.read_stdin()
+  if out is some(saved) and io.stat(saved) is some(file) and file.is_same_file(redirected.stat()) {
+    fail Refusal.same_file
+  }
+
+  redirected.read_all()
+}
+
 fn read_items(options: Options) -> List<Text> {
-  if would_overwrite_list(options) { fail Refusal.same_file }
-  bytes = io.reader_or_stdin(options.list?.path()).read_all()
+  bytes = read_list(options.list?.path(), options.out?.path())
   items = shopping.parse(bytes.utf8() else fail Refusal.not_utf8)
   if items.is_empty() { fail Refusal.empty }
   items
