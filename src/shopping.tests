@@ -9,6 +9,12 @@ test "bullets, boxes and numbering aren't groceries" {
     == ["milk", "eggs", "jam", "tea", "figs"]
 }
 
+test "numbering goes even if it's alone, after a bullet, or has no space after it" {
+  expect parse("1. jam\n2. \n3.") == ["jam"]
+  expect parse("12.milk\n11)tea\n- 3. jam\n\u{2610} 4. ham") == ["milk", "tea", "jam", "ham"]
+  expect parse("* - figs\n---") == ["figs"]
+}
+
 test "amounts and repeats are kept" {
   expect parse("1,5 kg flour,2 eggs,2 eggs") == ["1,5 kg flour", "2 eggs", "2 eggs"]
 }
