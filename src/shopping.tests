@@ -32,28 +32,57 @@ const things: List<Text> = [
   "jam (2)", "No. 5 flour", "tea - green", "[organic] figs", "豆腐", "crème fraîche", "🍈",
 ]
 
-const lead_ins: List<Text> = [
-  "", "- ", "-", "* ", "• ", "[ ] ", "- [x] ", "[X]", "3. ", "12) ", "1. [] ",
+const markers: List<Text> = [
+  "-",
+  "*",
+  "+",
+  "•",
+  "◦",
+  "·",
+  "\u{2013}",
+  "\u{2014}",
+  "[ ]",
+  "[]",
+  "[x]",
+  "[X]",
+  "☐",
+  "☑",
+  "✓",
+  "1.",
+  "3.",
+  "12)",
+  "100.",
 ]
 
 const spaces: List<Text> = [" ", "  ", "\t", "\u{a0}", " \u{3000}"]
 const separators: List<Text> = ["\n", "\r\n", "\r", ";", ", ", " ,", "\n\n", ",\n", "\n-\n"]
 
-data Line { thing: u8, lead_in: u8, space: u8, is_padded: Bool, separator: u8 }
+data Marker { choice: u8, is_spaced: Bool }
+
+// A line may have a lead-in and no thing.
+data Line { thing: u8?, lead_in: List<Marker>, space: u8, is_padded: Bool, separator: u8 }
 
 fn pick(options: [Text], choice: u8) -> Text { options[Int(choice) % options.size] }
 
+fn Line.named(self) -> Text? { @thing.map(choice => pick(things, choice)) }
+
 fn Line.written(self) -> Text {
+  var entry = @named() else ""
+  for marker in reverse @lead_in {
+    mark = pick(markers, marker.choice)
+    would_be_decimal = mark.ends_with(".") and entry.get(0) is some('0'..='9')
+    entry = "{mark}{if marker.is_spaced or would_be_decimal { " " } else { "" }}{entry}"
+  }
+
   padding = if @is_padded { " " } else { "" }
-  entry = "{padding}{pick(lead_ins, @lead_in)}{pick(things, @thing)}{padding}"
-  entry.replace(" ", pick(spaces, @space)) + pick(separators, @separator)
+  "{padding}{entry}{padding}".replace(" ", pick(spaces, @space)) + pick(separators, @separator)
 }
 
 test "a list reads back as the things that were written, however it's laid out" (
   lines: List<Line>,
 ) {
   list = each("", "\u{feff}") + lines.map(line => line.written()).join("")
-  expect parse(list) == lines.map(line => pick(things, line.thing))
+  expect parse(list) == lines.filter_map(line => line.named())
 }
 
 // An x may be the tick in a box.
