@@ -26,6 +26,9 @@
 ## Other rules
 - A comma always separates two things, unless it's between digits, as in "1,5 kg".
 - Only LF and CR end a line. Any other kind of line break counts as a space.
+- An entry loses any run of numbering, bullets and boxes from its front, and is dropped if that's
+  all it has. Numbering is digits and then `)`, or a `.` with no digit after it. Bullets are `-`,
+  `*`, `+`, `•`, `◦`, `·` and dashes, and boxes are `[ ]`, `[]`, `[x]`, `[X]`, `☐`, `☑` and `✓`.
 - Each entry is stitched once, whatever its amount. An amount changes only the weight.
 - An entry has a unit only if a number comes before it, so "200 napkins size L" has none.
 - Only a space may come between a whole number and its fraction, or a price and its sign. So

@@ -68,15 +68,13 @@ fn single_spaced(entry: Str) -> Text {
 }
 
 fn without_bullet(entry: Str) -> Text {
-  claim entry.bytes.ends_with(result) and is_lead_in(entry.bytes[..entry.size - result.size])
+  claim entry.bytes.ends_with(result) and is_lead_in(entry, entry.size - result.size)
 
   var rest = entry
-  if entry.cut(' ') is (first, some(after)) and is_numbering(first) { rest = after }
-  for bullet in ["-", "*", "•", "[ ]", "[]", "[x]", "[X]"] {
-    invariant entry.bytes.ends_with(rest) and is_lead_in(entry.bytes[..entry.size - rest.size])
+  while after_marker(rest) is some(unmarked) {
+    invariant entry.bytes.ends_with(rest) and is_lead_in(entry, entry.size - rest.size)
 
     spec start = entry.size - rest.size
-    unmarked = rest.trim_prefix(bullet)
     rest = unmarked.trim_start()
     proof lead_in_grows(entry, start, entry.size - unmarked.size)
     proof lead_in_grows(entry, entry.size - unmarked.size, entry.size - rest.size)
@@ -85,9 +83,27 @@ fn without_bullet(entry: Str) -> Text {
   rest
 }
 
-fn is_numbering(word: Str) -> Bool {
-  digits = word.strip_suffix(".") else word.strip_suffix(")") else return false
-  digits.to_u64() is not none
+const bullets: List<Text> = ["-", "*", "+", "•", "◦", "·", "\u{2013}", "\u{2014}"]
+const boxes: List<Text> = ["[ ]", "[]", "[x]", "[X]", "☐", "☑", "✓"]
+const digits = ascii_set("0123456789")
+
+// What follows the bullet, box or numbering that the text starts with, if it has one.
+fn after_marker(text: Str) -> Str? {
+  claim if result is some(rest) {
+    text.bytes.ends_with(rest) and is_marker(text, text.size - rest.size)
+  }
+
+  for mark in bullets + boxes {
+    if text.strip_prefix(mark) is some(rest) { return rest }
+  }
+
+  end = text.bytes.skip(0, digits)
+  is_decimal = text.get(end + 1) is some('0'..='9')
+  match text.get(end) {
+    some(')') if end > 0 => text[end + 1..]
+    some('.') if end > 0 and not is_decimal => text[end + 1..]
+    else => none
+  }
 }
 
 // The rest says, for the claims above, what reading a list may and may not drop.
@@ -132,34 +148,38 @@ spec fn is_white_space(c: Int) -> Bool {
   is_blank_char(c) and c is not 0x200b..=0x200d | 0x2060 | 0xfeff
 }
 
-// A number such as "12. " or "3) ", or nothing, and then any bullets and boxes.
-spec fn is_lead_in(text: [u8]) -> Bool {
-  decreases text.size
+// The first `end` bytes are nothing but numbering, bullets, boxes and spaces.
+spec fn is_lead_in(text: [u8], end: Int) -> Bool {
+  decreases end
 
-  text.size == 0
-    or is_item_number(text)
-    or any at in 0..text.size { is_bullet_or_space(text[at..]) and is_lead_in(text[..at]) }
+  if end <= 0 or end > text.size { return end == 0 }
+  any at in 0..end {
+    is_marker_or_space(text[at..], end - at) and is_lead_in(text, at)
+  }
 }
 
-spec fn is_item_number(text: [u8]) -> Bool {
-  text.size > 2
-    and (text.ends_with(". ") or text.ends_with(") "))
-    and every c in text[..text.size - 2] { '0' <= c <= '9' }
+spec fn is_marker_or_space(text: [u8], end: Int) -> Bool {
+  0 <= end <= text.size and (is_marker(text, end) or every c in text[..end] { c.is_space() })
 }
 
-spec fn is_bullet_or_space(text: [u8]) -> Bool {
-  text == "-"
-    or text == "*"
-    or text == "•"
-    or text == "[ ]"
-    or text == "[]"
-    or text == "[x]"
-    or text == "[X]"
-    or every c in text { c.is_space() }
+spec fn is_marker(text: [u8], end: Int) -> Bool {
+  0 < end <= text.size and (is_bullet_or_box(text[..end]) or is_item_number(text, end))
+}
+
+// Such as "12." or "3)", but not the "1." of "1.5 kg".
+spec fn is_item_number(text: [u8], end: Int) -> Bool {
+  1 < end <= text.size
+    and (text[end - 1] == ')' or (text[end - 1] == '.' and text.get(end) is not some('0'..='9')))
+    and every c in text[..end - 1] { '0' <= c <= '9' }
+}
+
+spec fn is_bullet_or_box(text: [u8]) -> Bool {
+  ["-", "*", "+", "•", "◦", "·", "\u{2013}", "\u{2014}"].any(bullet => text == bullet)
+    or ["[ ]", "[]", "[x]", "[X]", "☐", "☑", "✓"].any(box => text == box)
 }
 
 proof fn lead_in_grows(text: [u8], from: Int, to: Int) {
   require 0 <= from <= to <= text.size
-  require is_lead_in(text[..from]), is_bullet_or_space(text[from..to])
-  claim is_lead_in(text[..to])
+  require is_lead_in(text, from), is_marker_or_space(text[from..], to - from)
+  claim is_lead_in(text, to)
 }
