@@ -4,6 +4,10 @@ test "lines, commas and semicolons all separate things" {
   expect parse("milk\r\neggs, brown  bread;tea\n") == ["milk", "eggs", "brown bread", "tea"]
 }
 
+test "a line that's broken as some notes apps do it is two lines" {
+  expect parse("5 kg potatoes\u{2028}200 g tea") == ["5 kg potatoes", "200 g tea"]
+}
+
 test "bullets, boxes and numbering aren't groceries" {
   expect parse("\u{feff}- milk\n* [x] eggs\n12. jam\n3) tea\n• figs\n-")
     == ["milk", "eggs", "jam", "tea", "figs"]
