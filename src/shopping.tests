@@ -59,7 +59,24 @@ const markers: List<Text> = [
 ]
 
 const spaces: List<Text> = [" ", "  ", "\t", "\u{a0}", " \u{3000}"]
-const separators: List<Text> = ["\n", "\r\n", "\r", ";", ", ", " ,", "\n\n", ",\n", "\n-\n"]
+
+// These include all that Unicode calls a mandatory line break.
+const separators: List<Text> = [
+  "\n",
+  "\r\n",
+  "\r",
+  ";",
+  ", ",
+  " ,",
+  "\n\n",
+  ",\n",
+  "\n-\n",
+  "\u{b}",
+  "\u{c}",
+  "\u{85}",
+  "\u{2028}",
+  "\u{2029}",
+]
 
 data Marker { choice: u8, is_spaced: Bool }
 
