@@ -25,7 +25,7 @@
 
 ## Other rules
 - A comma always separates two things, unless it's between digits, as in "1,5 kg".
-- Only LF and CR end a line. Any other kind of line break counts as a space.
+- Any of Unicode's line breaks ends a line: LF, CR, VT, FF, U+0085, U+2028 and U+2029.
 - An entry loses any run of numbering, bullets and boxes from its front, and is dropped if that's
   all it has. Numbering is digits and then `)`, or a `.` with no digit after it. Bullets are `-`,
   `*`, `+`, `•`, `◦`, `·` and dashes, and boxes are `[ ]`, `[]`, `[x]`, `[X]`, `☐`, `☑` and `✓`.

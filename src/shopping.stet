@@ -3,19 +3,35 @@
 // Returns the things on the list, in order, without their bullets.
 pub fn parse(text: Str) -> List<Text> {
   // Each entry gives one thing, unless there's nothing to it but a bullet and spaces. The claims
-  // below say that none of these three steps loses anything else.
+  // below say that none of these four steps loses anything else.
   claim result
-    == entries(text.trim_prefix("\u{feff}"))
+    == entries(with_line_feeds(text.trim_prefix("\u{feff}")))
       .map(entry => without_bullet(single_spaced(entry)))
       .filter(item => not item.is_blank())
 
   var items = List<Text>()
-  for entry in entries(text.trim_prefix("\u{feff}")) {
+  for entry in entries(with_line_feeds(text.trim_prefix("\u{feff}"))) {
     item = without_bullet(single_spaced(entry))
     if not item.is_blank() { items.push(item) }
   }
 
   items
+}
+
+// Turns the rarer ways to end a line into the usual one.
+fn with_line_feeds(text: Str) -> Text {
+  claim utf8_chars(result) == utf8_chars(text).map(c => as_read(c))
+
+  var plain = ""
+  for c in text.chars {
+    invariant utf8_chars(plain) + utf8_chars(_rest).map(each => as_read(each))
+      == utf8_chars(text).map(each => as_read(each))
+
+    ends_line = c is '\u{b}' | '\u{c}' | '\u{85}' | '\u{2028}' | '\u{2029}'
+    plain.push_char(if ends_line { '\n' } else { c })
+  }
+
+  plain
 }
 
 fn entries(text: Str) -> List<Str> {
@@ -107,6 +123,11 @@ fn after_marker(text: Str) -> Str? {
 }
 
 // The rest says, for the claims above, what reading a list may and may not drop.
+
+// Besides LF and CR, Unicode ends a line at VT, FF, NEL, LS and PS.
+spec fn as_read(c: Int) -> Int {
+  if c is 0xb | 0xc | 0x85 | 0x2028 | 0x2029 { 0xa } else { c }
+}
 
 // What the shopper wrote between separators, in the first `end` bytes. Each byte either starts a
 // new entry or is added to the last one.
