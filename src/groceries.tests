@@ -70,6 +70,17 @@ test "smaller counts, dozens, measured packs, eggs, fruit and vegetables are cou
   expect grams_of(each("20 plums", "20 mushrooms")) == 5000.0
 }
 
+test "an x multiplies a count, and a later number doesn't replace dozens" {
+  expect grams_of(each("2 x 6 eggs", "6 eggs ×2", "6 eggs 2x", "a dozen eggs size 2")) == 720.0
+  expect grams_of("a dozen eggs x2") == 1440.0
+  expect grams_of(each("24 x 330 ml beer x2", "2 x beer 24 x 330 ml")) == 15840.0
+}
+
+test "a count that's given twice counts once" {
+  expect grams_of(each("12 eggs (2 x 6)", "a dozen eggs (2 x 6)", "2 x 6 eggs (12)")) == 720.0
+  expect grams_of(each("6 beers (6 x 330 ml)", "6 x 330 ml beer 6 pack")) == 1980.0
+}
+
 test "a price is no amount" {
   price = each("£12.99", "$ 3", "8,50 €", "3€", "(£1,299.99)", "€0", "£2½", "£2 1/2", "2 ½ €")
   expect grams_of("wine {price}") == grams_of("wine")
