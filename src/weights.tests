@@ -97,6 +97,21 @@ test "a bare number counts anything up to 12, and then only eggs, fruit and vege
   }
 }
 
+type Few = Int where 1 <= it <= 12
+
+test "several of anything weigh that many times as much" (times: Few, eggs: Packs, rice: Measured) {
+  one = each("{eggs} eggs", "eggs x{eggs}", "{eggs} dozen eggs", "a dozen eggs", rice.entry("rice"))
+  sign = each("x", "X", "×")
+  several = each("{times} {sign} {one}", "{one} {sign}{times}", "{one} ({times}{sign})")
+  grams = F64(times) * grams_of(one)
+  expect grams_of(several).is_near(grams, 1e-9 * grams)
+}
+
+test "no later number takes away from dozens" (dozens: Packs, number: Whole) {
+  entry = "{dozens} dozen eggs {each("size ", "class ", "(", "")}{number}"
+  expect grams_of(entry) == grams_of("{12 * dozens} eggs")
+}
+
 type Sign = pound | dollar | euro
 
 // Such as "£12.99" or "8,50 €".
