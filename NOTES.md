@@ -30,6 +30,8 @@
   all it has. Numbering is digits and then `)`, or a `.` with no digit after it. Bullets are `-`,
   `*`, `+`, `•`, `◦`, `·` and dashes, and boxes are `[ ]`, `[]`, `[x]`, `[X]`, `☐`, `☑` and `✓`.
 - Each entry is stitched once, whatever its amount. An amount changes only the weight.
+- Of two counts with no `x` to join them, the later one is used, unless the earlier is in dozens. So
+  "12 eggs (2 x 6)" and "a dozen eggs size 2" are twelve, and so are "2 boxes of 12 eggs".
 - An entry has a unit only if a number comes before it, so "200 napkins size L" has none.
 - Only a space may come between a whole number and its fraction, or a price and its sign. So
   "2 × 1/2 kg" is 1 kg, and "2€ (6 eggs)" is six eggs.

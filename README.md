@@ -24,6 +24,7 @@ no scripts or fonts. A viewer that can't animate shows the opening pose.
 - `½`, `¼`, `¾` and `1/2` are fractions. After a whole number they add to it, as in `1½` or `1 1/2`.
 - Before `mg`, `g`, `gr`, `gram` or `ml`, a comma with exactly three digits after it groups
   thousands, so `1,500 g` is 1.5 kg. Any other comma in a number is a decimal point.
+- An `x` or `×` multiplies, so `2 x 6 eggs` are twelve, and `a dozen eggs x2` are twenty-four.
 - A price is no amount. It's a number just after `£`, `$` or `€`, or just before such a sign that has
   no number after it, with or without a space.
 - **In an entry with no unit, a number above 12 counts only eggs, fruit and vegetables.** So `30 eggs`

@@ -91,19 +91,32 @@ fn measure_in(words: [Text]) -> F64? {
   none
 }
 
+// A number that goes with an x multiplies the count so far. Any other replaces it, unless it's in
+// dozens.
 fn count_in(words: [Text], is_limited: Bool) -> F64? {
   claim if result is some(count) { count > 0.0 }
 
-  var count: F64? = none
+  var count: F64? = none, is_in_dozens = false, follows_x = false
   for at, word in words {
     invariant if count is some(number) { number > 0.0 }
 
-    if word == "dozen" { count = (count else 1.0) * 12.0 }
+    if word == "x" { follows_x = true }
+    if word == "dozen" {
+      count = (count else 1.0) * 12.0
+      is_in_dozens = true
+      follows_x = false
+    }
+
     if not is_figure(word) { continue }
+    multiplies = follows_x or words[at + 1..] is ["x"]
+    follows_x = false
     number = number_in(word) else continue
     next = words.get(at + 1) else ""
     if next == "%" or leading_unit(words[at + 1..]) is not none { continue }
-    if number <= max_bare_count or next == "dozen" or not is_limited { count = number }
+    if is_limited and number > max_bare_count and next != "dozen" { continue }
+    if is_in_dozens and not multiplies { break }
+    total = if multiplies { (count else 1.0) * number } else { number }
+    if total > 0.0 { count = total }  // Two tiny numbers can multiply to nothing.
   }
 
   count
@@ -245,11 +258,11 @@ fn class_of(c: Char) -> CharClass {
 fn is_letters(word: Str) -> Bool { word.chars.all(c => class_of(c) == :letter) }
 fn is_mark(word: Str) -> Bool { word.chars.all(c => class_of(c) == :mark) }
 
-// Splits "2× 1½l Crème" into "2", "×", "1½", "l" and "creme". Each mark is a word of its own, which
-// is how "2 × 1/2" differs from "2 1/2".
+// Splits "2× 1½l Crème" into "2", "x", "1½", "l" and "creme". Each mark is a word of its own, which
+// is how "2 * 1/2" differs from "2 1/2".
 fn words_of(item: Str) -> List<Text> {
   var spaced = "", previous = CharClass.space
-  for c in text_search.fold(item).chars {
+  for c in text_search.fold(item).replace("×", " x ").chars {
     class = class_of(c)
     continues = class == previous or (previous == :numeral and class == :fraction)
     if class == :mark or not continues { spaced.push(' ') }
