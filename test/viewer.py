@@ -41,6 +41,7 @@ class Picture:
         self.tracks = {
             self.parent[each]: (each.get("type"), each.get("values").split(";"))
             for each in self.animations
+            if each.get("calcMode") != "discrete"
         }
         self.named = {each.get("id"): each for each in self.root.findall(".//*[@id]")}
 
@@ -56,6 +57,17 @@ class Picture:
     def opacity(self, element, phase):
         is_fading = element in self.tracks and self.tracks[element][0] is None
         return self.value(element, phase)[0] if is_fading else float(element.get("opacity"))
+
+    def can_point_at(self, lineage, phase):
+        """Whether the last of some nested elements takes the pointer, even if it can't be seen."""
+        for element in reversed(lineage):
+            setting = element.get("pointer-events")
+            for switch in element.iterfind("*[@attributeName='pointer-events']"):
+                steps = zip(numbers(switch.get("keyTimes")), switch.get("values").split(";"))
+                setting = [value for start, value in steps if start <= phase][-1]
+            if setting is not None:
+                return setting != "none"
+        return True
 
     @lru_cache(maxsize=1024)
     def transform(self, lineage, phase):
