@@ -58,7 +58,7 @@ pub fn with_passes_in_front(bags: [Html], frames: [Frame], time: Loop) -> Html {
     in_front.push(time.fading("<use href='#bag-{bag}'/>", opacities))
   }
 
-  "{behind}<g pointer-events='none'>{in_front}</g>"
+  "{behind}{in_front}"
 }
 
 const fade_ticks = 4

@@ -37,7 +37,24 @@ pub fn Loop.stretching(self, content: Html, scales: [Point]) -> Html {
 
 pub fn Loop.fading(self, content: Html, opacities: [F64]) -> Html {
   values = closed(opacities).map(opacity => number(opacity, 2))
-  "<g opacity='{values[0]}'>{@animation("animate attributeName='opacity'", values)}{content}</g>"
+  fade = @animation("animate attributeName='opacity'", values)
+  faded: Html = "<g opacity='{values[0]}'>{fade}{content}</g>"
+  @pointable(faded, opacities.map(opacity => opacity > 0.5))
+}
+
+// What has faded out would still take the pointer, and hide the names of the things behind it.
+fn Loop.pointable(self, content: Html, shows: [Bool]) -> Html {
+  var times = List<Text>(), values = List<Text>()
+  for step, is_shown in shows {
+    if step > 0 and is_shown == shows[step - 1] { continue }
+    times.push(number(F64(step) / F64(shows.size), 5))
+    values.push(if is_shown { "visiblePainted" } else { "none" })
+  }
+
+  timing = "calcMode='discrete' keyTimes='{times.join(";")}'"
+  animation = @animation("animate attributeName='pointer-events' {timing}", values)
+  first: Literal = if shows[0] { "visiblePainted" } else { "none" }
+  "<g pointer-events='{first}'>{animation}{content}</g>"
 }
 
 // The paths have to differ only in their numbers. Dashes are measured as if each were `length`
@@ -55,7 +72,8 @@ fn Loop.transformed(self, content: Html, kind: Transform, values: [Text]) -> Htm
 }
 
 // Html's templates take no data in an animation's values, so this is the one element that's written
-// without escaping. Only numbers and path commands may come here, and never the list's text.
+// without escaping. Only numbers, path commands and keywords may come here, and never the list's
+// text.
 fn Loop.animation(self, opening: Str, values: [Text]) -> Html {
   timing = "dur='{number(@seconds, 3)}s' repeatCount='indefinite'"
   markup.any_html("<{opening} {timing} values='{values.join(";")}'/>\n")
