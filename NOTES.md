@@ -3,10 +3,24 @@
 ## Open questions
 - **Which is the price in "2€ 6 eggs"?** The 6, since a sign takes the number after it, so this is
   two eggs. That follows the owner's definition of a price, but may not be what the shopper meant.
+  "wine 3€50" is three bottles for the same reason.
+- **Should more count as a price?** Only the number beside `£`, `$` or `€` does. So "milk 2 l 99p"
+  weighs 198 kg, "apples x6 £2 per 100 g" 600 g, and "eggs x6 £3/dozen" is 72 eggs. The alternative
+  is to ignore pence and cents, and whatever follows a price and "per" or a slash.
 - **Should "80 tea bags 250 g" be 80 packs?** It is, since the limit of 12 is only for an entry with
-  no unit, and this reads just like "24 x 330 ml beer".
+  no unit, and this reads just like "24 x 330 ml beer". So "7-Up 2 l" weighs 14 kg, "6 apples
+  (1 kg)" 6 kg, and "wine 2019 75cl" a tonne and a half. The alternative is to count measured packs
+  only with an `x`, which would make "2 tins 400 g" one tin.
+- **Should more kinds of amount be read?** README.md doesn't give these, and each is misread with no
+  warning: "2-3 kg" (as 6 kg), "1-1/2 lb" (½ lb), "1 lb 8 oz" (8 oz), "12 fluid ounces cream"
+  (twelve cartons), "500 millilitres" and "⅓ kg" (no amount), and "half a dozen" (twelve).
+- **Is "honey dew melon" a jar?** It is, and so is "honey roast ham". Letting the last word decide
+  would mend those, but make "tuna in spring water" a bottle of water.
+- **Should `，` and `、` separate things?** They don't, so a Chinese or Japanese list on one line is one
+  parcel. Splitting there would also split a number such as "１，０００".
 - **Must everything be in view all the time?** It isn't. Bags that hang together overlap, so a thing
-  may be behind another bag for most of the loop. It only has to come into view at some point.
+  may be behind another bag for most of the loop. It only has to come into view at some point. In
+  a list of thousands, things are too small to make out even then, since there are only eight bags.
 
 ## What must always hold
 1. Everything on my list is carried, from the first moment to the last.
@@ -40,8 +54,8 @@
   "wine £3 1/2". In "£3 1/2 kg flour" it's the amount.
 - Whatever is stitched as eggs, fruit or a vegetable is counted as that, even "20 apple pies". So are
   common ones that come as parcels, such as plums. One that the program doesn't know isn't.
-- An entry's last familiar English word decides what it looks like, but anything in a tin or a jar
-  is a tin or a jar.
+- An entry's last familiar English word decides what it looks like, but any word for a tin or a jar,
+  or for what usually comes in one, such as "tuna" or "honey", makes it a tin or a jar.
 - There are two to eight bags, filled evenly in the list's order. A bag is empty only if there are
   fewer than two things to bag.
 - Within a bag, the tallest things stand at the back.

@@ -45,17 +45,18 @@ These hold for every list and seed, unless the program stops with a panic.
   hand. Both hands start with bags. The first act empties the left one, and the second the right
   hand and elbow. Each act starts where the one before ended, and the last puts every bag back where
   it began. Planning can't go round for ever.
-- **The order of scenes.** The passes made so far have emptied the left hand when its pocket is
+- **Free hands.** The passes made so far have emptied the left hand when its pocket is
   searched, the right hand when the key is drawn, and that hand and elbow when the melon slips.
 
 The proofs stop there. None is about a pose, a position on the cloth or the SVG, or about how one
 of these steps is joined to the next in `main` and `sampler`.
 
 ## What's only tested
-That nothing panics, that bullets and spare spaces are really removed, how an entry is weighed, that
-a price doesn't change a weight, that freeing the left hand uses an elbow, the knee, the neck and
-the teeth, that different lists and seeds give different orders (two may match by chance), and
-everything about how the plan is acted out and drawn.
+That nothing panics, that the list is never saved over, that bullets and spare spaces are really
+removed, that the loose thing is a melon, how an entry is weighed, that a price doesn't change a
+weight, that freeing the left hand uses an elbow, the knee, the neck and the teeth, that different
+lists and seeds give different orders (two may match by chance), that every act and scene is played,
+and everything about how the plan is acted out and drawn.
 
 Drawn seeds check these on the frames:
 - No bag touches the ground, however heavy it is.
@@ -64,7 +65,7 @@ Drawn seeds check these on the frames:
 - The pocket, the key and the melon come in the right order. The melon never leaves the arm, and no
   bag is in its way.
 
-Four scripts in test/ play the built program's SVG, for fixed lists and seeds. They use a small
+Five scripts in test/ play the built program's SVG, for fixed lists and seeds. They use a small
 player of their own, and not a browser.
 - picture.py: everything on the list is in the picture, every bag is held up and off the ground, the
   face never changes, the pucker follows the heaviest, and the loop closes without a jump.
@@ -76,6 +77,7 @@ player of their own, and not a browser.
   make out.
 - seen.py: in lists of up to 100, a tenth of each thing also shows past the other bags and the
   person, for about a second of the loop or more. It may be hidden at other times.
+- pointing.py: a bag that comes in front can be pointed at, and what has faded out can't.
 
 ## The code
 `shopping`, `groceries` and `packing` turn the list into bags. `routine` plans the manoeuvres, and
