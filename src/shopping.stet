@@ -88,11 +88,10 @@ fn without_bullet(entry: Str) -> Text {
 
   var rest = entry
   while after_marker(rest) is some(unmarked) {
+    // All that has gone so far is lead-in, and each turn adds a marker and the spaces after it.
     invariant entry.bytes.ends_with(rest) and is_lead_in(entry, entry.size - rest.size)
 
-    spec start = entry.size - rest.size
     rest = unmarked.trim_start()
-    proof lead_in_grows(entry, start, entry.size - unmarked.size)
     proof lead_in_grows(entry, entry.size - unmarked.size, entry.size - rest.size)
   }
 
