@@ -11,6 +11,8 @@
   no unit, and this reads just like "24 x 330 ml beer". So "7-Up 2 l" weighs 14 kg, "6 apples
   (1 kg)" 6 kg, and "wine 2019 75cl" a tonne and a half. The alternative is to count measured packs
   only with an `x`, which would make "2 tins 400 g" one tin.
+- **Does every `x` multiply?** It does, so "a dozen eggs x2" is 24 eggs. But "frame 8 x 10" is then 80
+  frames, and "24 beers 330 ml x24" is 24 packs of 24. A list can't say which is meant.
 - **Should more kinds of amount be read?** README.md doesn't give these, and each is misread with no
   warning: "2-3 kg" (as 6 kg), "1-1/2 lb" (½ lb), "1 lb 8 oz" (8 oz), "12 fluid ounces cream"
   (twelve cartons), "500 millilitres" and "⅓ kg" (no amount), and "half a dozen" (twelve).
