@@ -81,6 +81,26 @@ test "a count that's given twice counts once" {
   expect grams_of(each("6 beers (6 x 330 ml)", "6 x 330 ml beer 6 pack")) == 1980.0
 }
 
+test "a count with no x next to it leaves a measure alone" {
+  expect grams_of(each("12 eggs 700g", "a dozen eggs 700g", "2 dozen eggs 700g")) == 700.0
+  expect grams_of("80 tea bags 250 g") == 250.0
+  expect grams_of("wine 2019 75cl") == 750.0
+  expect grams_of("2-3 kg potatoes") == 3000.0
+  expect grams_of(each("2 tins 400 g", "2 tins x 400 g", "400 g * 2")) == 400.0
+}
+
+test "a count with an x next to it multiplies a measure" {
+  expect grams_of(each("24 beers 330 ml x24", "2 dozen x 330 ml", "330 ml x 2 dozen")) == 7920.0
+  expect grams_of(each("2 x 6 beers 330 ml", "330 ml x a dozen", "(12) x 330 ml")) == 3960.0
+  expect grams_of(each("80 tea bags 250 g x2", "2 x tea 80 bags 250 g")) == 500.0
+  expect grams_of("6 x 330 ml beer (6 x 330 ml)") == 1980.0
+}
+
+test "a * between two numbers is an x" {
+  expect grams_of(each("2*6 eggs", "2 * 6 eggs", "2 * eggs 12", "2 eggs * 12")) == 720.0
+  expect grams_of("24*330ml beer") == 7920.0
+}
+
 test "a price is no amount" {
   price = each("£12.99", "$ 3", "8,50 €", "3€", "(£1,299.99)", "€0", "£2½", "£2 1/2", "2 ½ €")
   expect grams_of("wine {price}") == grams_of("wine")

@@ -95,6 +95,9 @@ for heaviest, items in [
     ("1½ kg flour", ["1½ kg flour", "1.2 kg rice", "½ kg potatoes"]),
     ("30 eggs", ["30 eggs", "1.5 kg flour"]),
     ("24 x 330 ml beer", ["24 x 330 ml beer", "5 kg potatoes"]),
+    ("2 kg flour", ["12 eggs 700g", "80 tea bags 250 g", "wine 2019 75cl", "2 kg flour"]),
+    ("8 kg potatoes", ["24 beers 330 ml x24", "80 tea bags 250 g x2", "8 kg potatoes"]),
+    ("2 x 6 beers 330 ml", ["2-3 kg potatoes", "2 x 6 beers 330 ml", "3*1/2 kg flour"]),
 ]:
     picture = Picture(items, 1)
     check_everything_is_carried(picture, items)
