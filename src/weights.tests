@@ -107,6 +107,45 @@ test "several of anything weigh that many times as much" (times: Few, eggs: Pack
   expect grams_of(several).is_near(grams, 1e-9 * grams)
 }
 
+// Such as "2019", "3 dozen" or "a dozen".
+type Count = plain(Whole) | dozens(Packs) | a_dozen
+
+table Count.written(self) -> Text {
+  :plain(number)  => "{number + 1}"
+  :dozens(number) => "{number} dozen"
+  :a_dozen        => "a dozen"
+}
+
+table Count.size(self) -> F64 {
+  :plain(number)  => F64(number + 1)
+  :dozens(number) => F64(12 * number)
+  :a_dozen        => 12.0
+}
+
+test "a measure is multiplied by the count that's next to an x, and by no other" (
+  amount: Measured,
+  packs: Count,
+  other: Count,
+) {
+  one = Measured { ..amount, packs: 1 }.entry("eggs")
+  label = each("{other.written()} big {one}", "{one} {other.written()}", "{other.written()}-{one}")
+  expect grams_of(label) == grams_of(one)
+
+  sign = each("x", "×")
+  several = each("{packs.written()} {sign} box {label}", "{label} box {sign} {packs.written()}")
+  grams = packs.size() * grams_of(one)
+  expect grams_of(several).is_near(grams, 1e-9 * grams)
+}
+
+test "any two numbers weigh the same with a * between them as with an x" (
+  times: Whole,
+  amount: Measured,
+) {
+  gap = each("", " ")
+  one = each("{amount.number()} eggs", Measured { ..amount, is_amount_first: true }.entry("rice"))
+  expect grams_of("{times}{gap}*{gap}{one}") == grams_of("{times} x {one}")
+}
+
 test "no later number takes away from dozens" (dozens: Packs, number: Whole) {
   entry = "{dozens} dozen eggs {each("size ", "class ", "(", "")}{number}"
   expect grams_of(entry) == grams_of("{12 * dozens} eggs")
