@@ -7,14 +7,10 @@
 - **Should more count as a price?** Only the number beside `£`, `$` or `€` does. So "milk 2 l 99p"
   weighs 198 kg, "apples x6 £2 per 100 g" 600 g, and "eggs x6 £3/dozen" is 72 eggs. The alternative
   is to ignore pence and cents, and whatever follows a price and "per" or a slash.
-- **Should "80 tea bags 250 g" be 80 packs?** It is, since the limit of 12 is only for an entry with
-  no unit, and this reads just like "24 x 330 ml beer". So "7-Up 2 l" weighs 14 kg, "6 apples
-  (1 kg)" 6 kg, and "wine 2019 75cl" a tonne and a half. The alternative is to count measured packs
-  only with an `x`, which would make "2 tins 400 g" one tin.
 - **Does every `x` multiply?** It does, so "a dozen eggs x2" is 24 eggs. But "frame 8 x 10" is then 80
-  frames, and "24 beers 330 ml x24" is 24 packs of 24. A list can't say which is meant.
+  frames. A list can't say which is meant.
 - **Should more kinds of amount be read?** README.md doesn't give these, and each is misread with no
-  warning: "2-3 kg" (as 6 kg), "1-1/2 lb" (½ lb), "1 lb 8 oz" (8 oz), "12 fluid ounces cream"
+  warning: "1-1/2 lb" (as ½ lb), "1 lb 8 oz" (8 oz), "12 fluid ounces cream"
   (twelve cartons), "500 millilitres" and "⅓ kg" (no amount), and "half a dozen" (twelve).
 - **Is "honey dew melon" a jar?** It is, and so is "honey roast ham". Letting the last word decide
   would mend those, but make "tuna in spring water" a bottle of water.
@@ -48,6 +44,10 @@
 - Each entry is stitched once, whatever its amount. An amount changes only the weight.
 - Of two counts with no `x` to join them, the later one is used, unless the earlier is in dozens. So
   "12 eggs (2 x 6)" and "a dozen eggs size 2" are twelve, and so are "2 boxes of 12 eggs".
+  In an entry with a unit, that's of the counts that are next to an `x`, so "6 x 330 ml beer
+  (6 x 330 ml)" is six bottles.
+- Brackets and other marks don't part a count from its `x`, but a word does. So "(24) x 330 ml" is 24
+  cans, and "24 cans x 330 ml" is one. "2 dozen" and "a dozen" are each one count.
 - An entry has a unit only if a number comes before it, so "200 napkins size L" has none.
 - Only a space may come between a whole number and its fraction, or a price and its sign. So
   "2 × 1/2 kg" is 1 kg, and "2€ (6 eggs)" is six eggs.

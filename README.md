@@ -24,12 +24,18 @@ no scripts or fonts. A viewer that can't animate shows the opening pose.
 - `½`, `¼`, `¾` and `1/2` are fractions. After a whole number they add to it, as in `1½` or `1 1/2`.
 - Before `mg`, `g`, `gr`, `gram` or `ml`, a comma with exactly three digits after it groups
   thousands, so `1,500 g` is 1.5 kg. Any other comma in a number is a decimal point.
-- An `x` or `×` multiplies, so `2 x 6 eggs` are twelve, and `a dozen eggs x2` are twenty-four.
+- An `x` or `×` multiplies, so `2 x 6 eggs` are twelve, and `a dozen eggs x2` are twenty-four. A `*`
+  between two numbers is an `x`.
+- **In an entry with a unit, a count multiplies the measure only if an `x` stands next to that
+  count.** So `24 x 330 ml beer` is 7.92 kg, but `12 eggs 700g` and `a dozen eggs 700g` are 700 g.
 - A price is no amount. It's a number just after `£`, `$` or `€`, or just before such a sign that has
   no number after it, with or without a space.
 - **In an entry with no unit, a number above 12 counts only eggs, fruit and vegetables.** So `30 eggs`
-  are thirty eggs, but `80 tea bags` weigh the same as `tea bags`. Dozens always count, and so does
-  the 24 in `24 x 330 ml beer`.
+  are thirty eggs, but `80 tea bags` weigh the same as `tea bags`. There, dozens always count.
+
+## Limits
+- `2 tins 400 g` is 400 g, since a list can't say whether a measure is of each or of all. For two
+  tins of that size, write `2 x 400 g tins`.
 
 ## What's proved
 These hold for every list and seed, unless the program stops with a panic.

@@ -67,11 +67,12 @@ pub fn grams_of(item: Str) -> F64 {
   // So it's never NaN, which would be neither heavier nor lighter than anything.
   claim result >= 0.0
 
-  words = with_fractions_joined(without_prices(words_of(item))).filter(word => not is_mark(word))
+  marked = with_stars_read(with_fractions_joined(without_prices(words_of(item))))
+  words = marked.filter(word => not is_mark(word))
   kind = kind_in(words)
   measure = measure_in(words)
   is_limited = measure is none and not is_sold_singly(kind, words)
-  match count_in(words, is_limited) {
+  match count_in(words, is_limited, needs_x: measure is not none) {
     some(count) => count * (measure else kind.each)
     none => measure else kind.usual
   }
@@ -92,8 +93,8 @@ fn measure_in(words: [Text]) -> F64? {
 }
 
 // A number that goes with an x multiplies the count so far. Any other replaces it, unless it's in
-// dozens.
-fn count_in(words: [Text], is_limited: Bool) -> F64? {
+// dozens. With `needs_x`, a count that has no x next to it is passed over.
+fn count_in(words: [Text], is_limited: Bool, needs_x: Bool) -> F64? {
   claim if result is some(count) { count > 0.0 }
 
   var count: F64? = none, is_in_dozens = false, follows_x = false
@@ -101,18 +102,24 @@ fn count_in(words: [Text], is_limited: Bool) -> F64? {
     invariant if count is some(number) { number > 0.0 }
 
     if word == "x" { follows_x = true }
+    if word != "dozen" and not is_figure(word) { continue }
+    next = words.get(at + 1) else ""
+    if is_figure(word) and (next == "%" or leading_unit(words[at + 1..]) is not none) {
+      follows_x = false
+      continue
+    }
+
+    if needs_x and not is_next_to_x(words, at) { continue }
     if word == "dozen" {
       count = (count else 1.0) * 12.0
       is_in_dozens = true
       follows_x = false
+      continue
     }
 
-    if not is_figure(word) { continue }
     multiplies = follows_x or words[at + 1..] is ["x"]
     follows_x = false
     number = number_in(word) else continue
-    next = words.get(at + 1) else ""
-    if next == "%" or leading_unit(words[at + 1..]) is not none { continue }
     if is_limited and number > max_bare_count and next != "dozen" { continue }
     if is_in_dozens and not multiplies { break }
     total = if multiplies { (count else 1.0) * number } else { number }
@@ -120,6 +127,19 @@ fn count_in(words: [Text], is_limited: Bool) -> F64? {
   }
 
   count
+}
+
+// Whether an x stands next to the count that the word at `at` is part of, such as "2 dozen".
+fn is_next_to_x(words: [Text], at: Size) -> Bool {
+  previous = words.get(at - 1) else ""
+  first = if words[at] == "dozen" and (previous == "a" or is_figure(previous)) {
+    at - 1
+  } else {
+    at
+  }
+
+  last = if words.get(at + 1) is some("dozen") { at + 1 } else { at }
+  words.get(first - 1) is some("x") or words.get(last + 1) is some("x")
 }
 
 // Fruit and vegetables that have no drawing of their own.
@@ -187,6 +207,14 @@ fn ungrouped(figure: Str) -> Text {
   }
 
   plain
+}
+
+// Makes an x of each * that's between two numbers.
+fn with_stars_read(words: [Text]) -> List<Text> {
+  List.filled_by(words.size, at => {
+    is_times = words[at] == "*" and [at - 1, at + 1].all(side => is_figure(words.get(side) else ""))
+    if is_times { "x" } else { words[at] }
+  })
 }
 
 // Makes one word of "1" and "1/2".
@@ -259,7 +287,7 @@ fn is_letters(word: Str) -> Bool { word.chars.all(c => class_of(c) == :letter) }
 fn is_mark(word: Str) -> Bool { word.chars.all(c => class_of(c) == :mark) }
 
 // Splits "2× 1½l Crème" into "2", "x", "1½", "l" and "creme". Each mark is a word of its own, which
-// is how "2 * 1/2" differs from "2 1/2".
+// is how "2-1/2" differs from "2 1/2".
 fn words_of(item: Str) -> List<Text> {
   var spaced = "", previous = CharClass.space
   for c in text_search.fold(item).replace("×", " x ").chars {

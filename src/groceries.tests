@@ -45,9 +45,9 @@ test "a whole number and a fraction are their sum" {
   expect grams_of("1 1/2% milk") == grams_of("milk")
 }
 
-test "a fraction is multiplied by a number that isn't whole, or isn't next to it" {
-  expect grams_of("3{each(" x ", " × ", "*", " (")}{each("1/2", "½")} kg flour") == 1500.0
-  expect grams_of("2.5 1/2 kg flour") == 1250.0
+test "a fraction isn't added to a number that isn't whole, or isn't next to it" {
+  expect grams_of("3{each(" x ", " × ", "*")}{each("1/2", "½")} kg flour") == 1500.0
+  expect grams_of("{each("3 (", "1-", "2.5 ")}{each("1/2", "½")} kg flour") == 500.0
 }
 
 test "other numbers don't set the weight" {
