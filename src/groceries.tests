@@ -113,8 +113,22 @@ test "an amount beside a price still counts" {
   expect grams_of("apples x6 {each("£2/kg", "£1.20/100g", "2€/kg", "2€/100g")}") == 960.0
 }
 
-test "a sign takes the number after it, sooner than the one before" {
-  expect grams_of("2{each("€", "€ ", " €", " € ")}6 eggs") == grams_of("2 eggs")
+test "a sign takes the number after it, unless it touches only the one before" {
+  expect grams_of("2{each(" €", " € ", "£", "$")}6 eggs") == grams_of("2 eggs")
+  expect grams_of("2{each("€ ", "£ ", "$ ", "½€ ")}6 eggs") == grams_of("6 eggs")
+}
+
+test "pence, cents and a € between digits are prices" {
+  price = each("99p", "99P", "50¢", "2½p", "£1.99p", "3€50", "3€50¢")
+  expect grams_of("bananas {price}") == grams_of("bananas")
+  expect grams_of("wine {price}") == grams_of("wine")
+  expect grams_of(each("eggs 6 {price}", "{price} 6 eggs", "{price} eggs 6 9 €")) == 360.0
+  expect grams_of("wine £3 1/2 {price}") == grams_of("wine")
+}
+
+test "a p or a ¢ has to touch its number, and a p has to be the whole word" {
+  expect grams_of("eggs {each("6 p", "6 ¢", "¢6", "p6", "6pk", "6pcs")}") == 360.0
+  expect grams_of("milk 2pt") == 1136.0
 }
 
 test "every word names just one kind" {

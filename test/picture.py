@@ -98,6 +98,8 @@ for heaviest, items in [
     ("2 kg flour", ["12 eggs 700g", "80 tea bags 250 g", "wine 2019 75cl", "2 kg flour"]),
     ("8 kg potatoes", ["24 beers 330 ml x24", "80 tea bags 250 g x2", "8 kg potatoes"]),
     ("2 x 6 beers 330 ml", ["2-3 kg potatoes", "2 x 6 beers 330 ml", "3*1/2 kg flour"]),
+    ("2.5 kg potatoes", ["bananas 99p", "milk 2 l 99p", "lemons 50¢", "2.5 kg potatoes"]),
+    ("2€ 30 eggs", ["wine 3€50", "2€ 30 eggs"]),
 ]:
     picture = Picture(items, 1)
     check_everything_is_carried(picture, items)
