@@ -153,30 +153,42 @@ test "no later number takes away from dozens" (dozens: Packs, number: Whole) {
 
 type Sign = pound | dollar | euro
 
-// Such as "£12.99" or "8,50 €".
-data Price {
-  sign: Sign,
-  whole: Whole,
-  cents: u8?,
-  has_comma: Bool,
-  is_spaced: Bool,
-  is_sign_first: Bool,
-}
+// Such as "£12.99", "£ 12.99", "12.99€", "12.99 €", "12€99", "99p" and "99¢".
+type Tag =
+  | sign_first
+  | spaced_sign_first
+  | sign_last
+  | spaced_sign_last
+  | euro_inside
+  | pence
+  | cents
+
+data Price { tag: Tag, sign: Sign, whole: Whole, cents: u8?, has_comma: Bool }
 
 fn Price.written(self) -> Text {
   sign = ["£", "$", "€"][Int(@sign)]
-  gap = if @is_spaced { " " } else { "" }
   point = if @has_comma { "," } else { "." }
-  number = "{@whole}{@cents.map(cents => "{point}{Int(cents % 100).zero_pad(2)}") else ""}"
-  if @is_sign_first { "{sign}{gap}{number}" } else { "{number}{gap}{sign}" }
+  cents = @cents.map(cents => Int(cents % 100).zero_pad(2))
+  number = "{@whole}{cents.map(digits => "{point}{digits}") else ""}"
+  match @tag {
+    :sign_first => "{sign}{number}"
+    :spaced_sign_first => "{sign} {number}"
+    :sign_last => "{number}{sign}"
+    :spaced_sign_last => "{number} {sign}"
+    :euro_inside => "{@whole}€{cents else "00"}"
+    :pence => "{number}p"
+    :cents => "{number}¢"
+  }
 }
 
 test "a price at the end of any text leaves its weight alone" (entry: Text, price: Price) {
   expect grams_of("{entry} {price.written()}") == grams_of(entry)
 }
 
-const jumble: List<Text> =
-  "tea eggs x × dozen % g kg fl oz 2 6 80 1,500 1.5 1/2 ½ 1½ £3 4€ (£5)".words().map(word => word)
+const jumble: List<Text> = """
+  tea eggs x × * dozen % g kg fl oz 2 6 80 1,500 1.5 1/2 ½ 1½ £3 4€ (£5) € 9p 9¢ 3€50 p
+  """.words()
+  .map(word => word)
 
 test "a price at the end of a jumble of amounts and prices leaves its weight alone" (
   picks: List<u8>,
@@ -190,16 +202,16 @@ test "a price between any two words leaves an entry's weight alone" (
   amount: Measured,
   price: Price,
 ) {
-  entry = each(amount.entry("flour"), "{amount.number()} eggs", "tea x {amount.packs}")
+  entry =
+    each(amount.entry("flour"), "{amount.number()} eggs", "tea x {amount.packs}", "2 * 6 eggs")
   words = entry.words().list()
   for at in 0..=words.size {
     before = words[..at].join(" ")
     after = words[at..].join(" ")
 
     // In "2 € 6 eggs", the owner's rule makes 6 the price.
-    if not price.is_sign_first and after.chars.first() is some('0'..='9' | '¼' | '½' | '¾') {
-      continue
-    }
+    is_number_next = after.chars.first() is some('0'..='9' | '¼' | '½' | '¾')
+    if price.tag == :spaced_sign_last and is_number_next { continue }
 
     expect grams_of("{before} {price.written()} {after}") == grams_of(entry)
   }
