@@ -1,12 +1,8 @@
 # Notes
 
 ## Open questions
-- **Which is the price in "2€ 6 eggs"?** The 6, since a sign takes the number after it, so this is
-  two eggs. That follows the owner's definition of a price, but may not be what the shopper meant.
-  "wine 3€50" is three bottles for the same reason.
-- **Should more count as a price?** Only the number beside `£`, `$` or `€` does. So "milk 2 l 99p"
-  weighs 198 kg, "apples x6 £2 per 100 g" 600 g, and "eggs x6 £3/dozen" is 72 eggs. The alternative
-  is to ignore pence and cents, and whatever follows a price and "per" or a slash.
+- **Should more count as a price?** "apples x6 £2 per 100 g" weighs 600 g, and "eggs x6 £3/dozen" is
+  72 eggs. The alternative is to ignore whatever follows a price and "per" or a slash.
 - **Does every `x` multiply?** It does, so "a dozen eggs x2" is 24 eggs. But "frame 8 x 10" is then 80
   frames. A list can't say which is meant.
 - **Should more kinds of amount be read?** README.md doesn't give these, and each is misread with no
@@ -31,7 +27,8 @@
 7. The same list and seed give me the same sampler. The order of manoeuvres is drawn from the whole
    list and the seed, so another list or seed gives another order, unless the two match by chance.
 8. The linen puckers toward whatever is heaviest, with my amounts read by the rules in README.md.
-9. Adding a price to an entry never changes what it weighs.
+9. Adding a price in any of README.md's forms never changes what an entry weighs, except that a sign
+   with a space on both sides takes the number after it.
 10. Everything on my list can be seen at some point in the loop, and is never lost behind its own
     bag or the things packed with it.
 
@@ -50,10 +47,10 @@
   cans, and "24 cans x 330 ml" is one. "2 dozen" and "a dozen" are each one count.
 - An entry has a unit only if a number comes before it, so "200 napkins size L" has none.
 - Only a space may come between a whole number and its fraction, or a price and its sign. So
-  "2 × 1/2 kg" is 1 kg, and "2€ (6 eggs)" is six eggs.
-- In "9€ 8€", both numbers are prices.
-- A fraction after a price and a space is part of the price only if no word comes later, as in
-  "wine £3 1/2". In "£3 1/2 kg flour" it's the amount.
+  "2 × 1/2 kg" is 1 kg, and "2 € (6 eggs)" is six eggs.
+- In "9 € 8€" and "9 € 99p", both numbers are prices. "£1.99p" is one price.
+- A fraction after a sign, a whole number and a space is part of the price only if no word comes
+  later, as in "wine £3 1/2". In "£3 1/2 kg flour" it's the amount.
 - Whatever is stitched as eggs, fruit or a vegetable is counted as that, even "20 apple pies". So are
   common ones that come as parcels, such as plums. One that the program doesn't know isn't.
 - An entry's last familiar English word decides what it looks like, but any word for a tin or a jar,

@@ -28,14 +28,16 @@ no scripts or fonts. A viewer that can't animate shows the opening pose.
   between two numbers is an `x`.
 - **In an entry with a unit, a count multiplies the measure only if an `x` stands next to that
   count.** So `24 x 330 ml beer` is 7.92 kg, but `12 eggs 700g` and `a dozen eggs 700g` are 700 g.
-- A price is no amount. It's a number just after `£`, `$` or `€`, or just before such a sign that has
-  no number after it, with or without a space.
+- A price is no amount. It's a number beside `£`, `$` or `€`, or one that touches a `p` or `¢` after
+  it, as in `99p`. `3€50` is one price. A sign takes the number after it, unless there's none, or it
+  touches only the one before, so `2€ 6 eggs` are six.
 - **In an entry with no unit, a number above 12 counts only eggs, fruit and vegetables.** So `30 eggs`
   are thirty eggs, but `80 tea bags` weigh the same as `tea bags`. There, dozens always count.
 
 ## Limits
 - `2 tins 400 g` is 400 g, since a list can't say whether a measure is of each or of all. For two
   tins of that size, write `2 x 400 g tins`.
+- A sign with a space on both sides takes the number after it, so `2 € 6 eggs` are two eggs.
 
 ## What's proved
 These hold for every list and seed, unless the program stops with a panic.

@@ -47,7 +47,7 @@ table Unit   | grams: F64 | groups: Bool | words: Str {
   gallon     | 3785       | false        | "gal gallon"
 }
 
-pub fn kind_of(item: Str) -> Kind { kind_in(words_of(item)) }
+pub fn kind_of(item: Str) -> Kind { kind_in(entry_of(item).words) }
 
 // The last familiar word decides, so orange juice is no orange. But a tin of anything is a tin.
 fn kind_in(words: [Text]) -> Kind {
@@ -67,7 +67,7 @@ pub fn grams_of(item: Str) -> F64 {
   // So it's never NaN, which would be neither heavier nor lighter than anything.
   claim result >= 0.0
 
-  marked = with_stars_read(with_fractions_joined(without_prices(words_of(item))))
+  marked = with_stars_read(with_fractions_joined(without_prices(entry_of(item))))
   words = marked.filter(word => not is_mark(word))
   kind = kind_in(words)
   measure = measure_in(words)
@@ -160,33 +160,66 @@ fn is_sold_singly(kind: Kind, words: [Text]) -> Bool {
   }
 }
 
-fn without_prices(words: [Text]) -> List<Text> {
-  var prices = Set<Int>(), letters_follow = false
+fn without_prices(entry: Entry) -> List<Text> {
+  var prices = Set<Int>(), next_price = entry.words.size, last_letters: Int? = none
 
-  // This goes backward, so that in "9€ 8€" the first sign finds the 8 already taken.
-  for at, word in reverse words {
-    if is_letters(word) { letters_follow = true }
-    if word is not "£" | "$" | "€" { continue }
-    prices.add(at)
-    next = words.get(at + 1) else ""
-    if is_figure(next) and not next.starts_with("/") and not prices.has(at + 1) {
-      prices.add(at + 1)
+  // This goes backward, so that in "9 € 8€" the first sign finds the 8 already taken.
+  for at, word in reverse entry.words {
+    if last_letters is none and is_letters(word) { last_letters = at }
+    (start, end) = entry.price_at(at, next_price, last_letters is not none) else continue
+    for part in start..end { prices.add(part) }
+    next_price = start
 
-      // The half is part of the price in "wine £3 1/2", but not in "£3 1/2 kg flour".
-      if is_mixed_number(words, at + 1) and not letters_follow { prices.add(at + 2) }
-    } else if is_figure(words.get(at - 1) else "") {
-      prices.add(at - 1)
-      if is_mixed_number(words, at - 2) { prices.add(at - 2) }
-    }
+    // The p of "99p" is no word.
+    if last_letters is some(last) and last < end { last_letters = none }
   }
 
   var rest = List<Text>()
-  for at, word in words {
+  for at, word in entry.words {
     // A slash stays behind, or "apples x6 £2/kg" would become 6 kg.
     if not prices.has(at) { rest.push(word) } else if word.has('/') { rest.push("/") }
   }
 
   rest
+}
+
+// Where the price starts and ends, if the word at `at` is the sign of one.
+fn Entry.price_at(self, at: Size, next_price: Int, letters_follow: Bool) -> (Int, Int)? {
+  if @is_small_change(at) { return (number_start(@words, at), at + 1) }
+  if @words[at] is not "£" | "$" | "€" { return none }
+
+  next = @words.get(at + 1) else ""
+  touches_next = @attached.has(at + 1)
+  if @words[at] == "€" and @touches_number(at) and touches_next and next.get(0) is some('0'..='9') {
+    return (number_start(@words, at), at + 2)
+  }
+
+  // In "£1.99p", both signs have the same number.
+  is_next_free = at + 1 < next_price or (touches_next and @is_small_change(at + 2))
+  looks_ahead = touches_next or not @touches_number(at)
+  if looks_ahead and is_next_free and is_figure(next) and not next.starts_with("/") {
+    // The half is part of the price in "wine £3 1/2", but not in "£3 1/2 kg flour".
+    return (
+      at,
+      if is_mixed_number(@words, at + 1) and not letters_follow { at + 3 } else { at + 2 },
+    )
+  }
+
+  if is_figure(@words.get(at - 1) else "") { (number_start(@words, at), at + 1) } else { none }
+}
+
+fn Entry.is_small_change(self, at: Int) -> Bool {
+  @words.get(at) is some("p" | "¢") and @touches_number(at)
+}
+
+// Whether the word at `at` is written straight after a digit or a fraction.
+fn Entry.touches_number(self, at: Int) -> Bool {
+  @attached.has(at) and @words.get(at - 1)?.chars.last() is some('0'..='9' | '¼' | '½' | '¾')
+}
+
+// Where the number starts that ends at `end`.
+fn number_start(words: [Text], end: Int) -> Int {
+  if is_mixed_number(words, end - 2) { end - 2 } else { end - 1 }
 }
 
 fn leading_unit(words: [Text]) -> Unit? {
@@ -286,19 +319,27 @@ fn class_of(c: Char) -> CharClass {
 fn is_letters(word: Str) -> Bool { word.chars.all(c => class_of(c) == :letter) }
 fn is_mark(word: Str) -> Bool { word.chars.all(c => class_of(c) == :mark) }
 
+// `attached` has the position of each word that has no space before it.
+data Entry { words: List<Text> = [], attached: Set<Int> = Set() }
+
 // Splits "2× 1½l Crème" into "2", "x", "1½", "l" and "creme". Each mark is a word of its own, which
 // is how "2-1/2" differs from "2 1/2".
-fn words_of(item: Str) -> List<Text> {
-  var spaced = "", previous = CharClass.space
+fn entry_of(item: Str) -> Entry {
+  var entry = Entry {}, previous = CharClass.space
   for c in text_search.fold(item).replace("×", " x ").chars {
     class = class_of(c)
     continues = class == previous or (previous == :numeral and class == :fraction)
-    if class == :mark or not continues { spaced.push(' ') }
-    if class != :space { spaced.push_char(c) }
+    if class != :space {
+      if class == :mark or not continues {
+        if previous != :space { entry.attached.add(entry.words.size) }
+        entry.words.push("")
+      }
+
+      entry.words[entry.words.size - 1].push_char(c)
+    }
+
     previous = class
   }
 
-  var words = List<Text>()
-  for word in spaced.words() { words.push(word) }
-  words
+  entry
 }
