@@ -131,6 +131,19 @@ test "a p or a ¢ has to touch its number, and a p has to be the whole word" {
   expect grams_of("milk 2pt") == 1136.0
 }
 
+test "what a price is per is part of the price" {
+  expect grams_of("eggs x6 £3/dozen") == grams_of("eggs x6")
+  rate = each("per 100 g", "/ 100g", "(per 100 g)", "per 5-lb bag", "per 2 dozen", "per 4", "/4")
+  expect grams_of("apples x6 {each("£2", "99p", "2 €", "3€50", "£2 1/2")} {rate}") == 960.0
+  expect grams_of("wine £3 1/2 {each("per litre", "£4/l")}") == grams_of("wine")
+}
+
+test "a price is per one thing, and only a price is" {
+  expect grams_of("{each("£2/kg", "£2 per 100 g", "£2 per 4", "£2 per bag")} 500 g rice") == 500.0
+  expect grams_of("£2/£3 1/2 kg rice") == 500.0
+  expect grams_of(each("rice per 500 g", "£2 rice per 500 g", "rice £ per 500 g")) == 500.0
+}
+
 test "every word names just one kind" {
   kind = each(Kind.all)
   for word in kind.words.words() { expect kind_of(word) == kind }

@@ -100,6 +100,7 @@ for heaviest, items in [
     ("2 x 6 beers 330 ml", ["2-3 kg potatoes", "2 x 6 beers 330 ml", "3*1/2 kg flour"]),
     ("2.5 kg potatoes", ["bananas 99p", "milk 2 l 99p", "lemons 50¢", "2.5 kg potatoes"]),
     ("2€ 30 eggs", ["wine 3€50", "2€ 30 eggs"]),
+    ("apples x6 £2 per 100 g", ["eggs x6 £3/dozen", "apples x6 £2 per 100 g"]),
 ]:
     picture = Picture(items, 1)
     check_everything_is_carried(picture, items)
