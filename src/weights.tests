@@ -55,10 +55,13 @@ fn Measured.number(self) -> Text {
   }
 }
 
+fn Measured.unit_name(self) -> Text {
+  @measure().spellings[Int(@spelling) % @measure().spellings.size]
+}
+
 fn Measured.entry(self, thing: Str) -> Text {
   packs = if @packs == 1 { "" } else { "{@packs} x " }
-  unit = @measure().spellings[Int(@spelling) % @measure().spellings.size]
-  amount = "{packs}{@number()}{if @is_spaced { " " } else { "" }}{unit}"
+  amount = "{packs}{@number()}{if @is_spaced { " " } else { "" }}{@unit_name()}"
   if @is_amount_first { "{amount} {thing}" } else { "{thing} {amount}" }
 }
 
@@ -163,9 +166,28 @@ type Tag =
   | pence
   | cents
 
-data Price { tag: Tag, sign: Sign, whole: Whole, cents: u8?, has_comma: Bool }
+type Per = number | unit | dozen | number_and_unit | number_and_dozen
 
-fn Price.written(self) -> Text {
+// Such as " per 100 g" or "/dozen".
+data Rate { joint: u8, per: Per, amount: Measured }
+
+fn Rate.written(self) -> Text {
+  joint = [" per ", " PER ", "/", " / ", " /", "/ "][Int(@joint) % 6]
+  gap = if @amount.is_spaced { " " } else { "" }
+  match @per {
+    :number => "{joint}{@amount.number().trim()}"
+    :unit => "{joint}{@amount.unit_name()}"
+    :dozen => "{joint}dozen"
+    :number_and_unit => "{joint}{@amount.number().trim()}{gap}{@amount.unit_name()}"
+    :number_and_dozen => "{joint}{@amount.number().trim()}{gap}dozen"
+  }
+}
+
+data Price { tag: Tag, sign: Sign, whole: Whole, cents: u8?, has_comma: Bool, rate: Rate? }
+
+fn Price.written(self) -> Text { "{@sum()}{@rate?.written() else ""}" }
+
+fn Price.sum(self) -> Text {
   sign = ["£", "$", "€"][Int(@sign)]
   point = if @has_comma { "," } else { "." }
   cents = @cents.map(cents => Int(cents % 100).zero_pad(2))
@@ -186,7 +208,7 @@ test "a price at the end of any text leaves its weight alone" (entry: Text, pric
 }
 
 const jumble: List<Text> = """
-  tea eggs x × * dozen % g kg fl oz 2 6 80 1,500 1.5 1/2 ½ 1½ £3 4€ (£5) € 9p 9¢ 3€50 p
+  tea eggs x × * dozen % g kg fl oz 2 6 80 1,500 1.5 1/2 ½ 1½ £3 4€ (£5) € 9p 9¢ 3€50 p per / £2/
   """.words()
   .map(word => word)
 
@@ -196,6 +218,13 @@ test "a price at the end of a jumble of amounts and prices leaves its weight alo
 ) {
   entry = picks.map(pick => jumble[Int(pick) % jumble.size]).join(" ")
   expect grams_of("{entry} {price.written()}") == grams_of(entry)
+}
+
+// Whether it starts with a fraction or a unit, which would join a number that's put before it.
+fn continues_number(text: Str) -> Bool {
+  ["1/4", "1/2", "3/4", "¼", "½", "¾"].any(fraction => text.starts_with(fraction))
+    or measures.any(measure => measure.spellings.any(unit => "{text} ".starts_with("{unit} ")))
+    or text.starts_with("oz.")
 }
 
 test "a price between any two words leaves an entry's weight alone" (
@@ -209,9 +238,10 @@ test "a price between any two words leaves an entry's weight alone" (
     before = words[..at].join(" ")
     after = words[at..].join(" ")
 
-    // In "2 € 6 eggs", the owner's rule makes 6 the price.
+    // By the owner's rules, the 6 in "2 € 6 eggs" is the price, and so is all of "£2 per 6 ½ kg".
     is_number_next = after.chars.first() is some('0'..='9' | '¼' | '½' | '¾')
-    if price.tag == :spaced_sign_last and is_number_next { continue }
+    if price.tag == :spaced_sign_last and price.rate is none and is_number_next { continue }
+    if price.rate?.per is some(:number) and continues_number(after) { continue }
 
     expect grams_of("{before} {price.written()} {after}") == grams_of(entry)
   }
