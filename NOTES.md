@@ -1,8 +1,6 @@
 # Notes
 
 ## Open questions
-- **Should more count as a price?** "apples x6 £2 per 100 g" weighs 600 g, and "eggs x6 £3/dozen" is
-  72 eggs. The alternative is to ignore whatever follows a price and "per" or a slash.
 - **Does every `x` multiply?** It does, so "a dozen eggs x2" is 24 eggs. But "frame 8 x 10" is then 80
   frames. A list can't say which is meant.
 - **Should more kinds of amount be read?** README.md doesn't give these, and each is misread with no
@@ -50,7 +48,9 @@
   "2 × 1/2 kg" is 1 kg, and "2 € (6 eggs)" is six eggs.
 - In "9 € 8€" and "9 € 99p", both numbers are prices. "£1.99p" is one price.
 - A fraction after a sign, a whole number and a space is part of the price only if no word comes
-  later, as in "wine £3 1/2". In "£3 1/2 kg flour" it's the amount.
+  later, as in "wine £3 1/2", or it's per something. In "£3 1/2 kg flour" it's the amount.
+- Brackets and other marks don't part a price from what it's per, as in "£2 (per 100 g)" and
+  "$5 per 5-lb bag".
 - Whatever is stitched as eggs, fruit or a vegetable is counted as that, even "20 apple pies". So are
   common ones that come as parcels, such as plums. One that the program doesn't know isn't.
 - An entry's last familiar English word decides what it looks like, but any word for a tin or a jar,

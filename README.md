@@ -31,6 +31,8 @@ no scripts or fonts. A viewer that can't animate shows the opening pose.
 - A price is no amount. It's a number beside `£`, `$` or `€`, or one that touches a `p` or `¢` after
   it, as in `99p`. `3€50` is one price. A sign takes the number after it, unless there's none, or it
   touches only the one before, so `2€ 6 eggs` are six.
+- After a price and `per` or `/`, one number, one unit or `dozen`, or a number with its unit or
+  `dozen`, is part of the price, as in `£3/dozen` and `£2 per 100 g`.
 - **In an entry with no unit, a number above 12 counts only eggs, fruit and vegetables.** So `30 eggs`
   are thirty eggs, but `80 tea bags` weigh the same as `tea bags`. There, dozens always count.
 

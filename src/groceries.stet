@@ -84,7 +84,7 @@ fn measure_in(words: [Text]) -> F64? {
 
   for at, word in reverse words {
     if not is_figure(word) { continue }
-    unit = leading_unit(words[at + 1..]) else continue
+    (unit, _) = unit_at(words, at + 1) else continue
     number = if unit.groups { number_in(ungrouped(word)) } else { number_in(word) }
     if number is some(units) and units * unit.grams > 0.0 { return units * unit.grams }
   }
@@ -104,7 +104,7 @@ fn count_in(words: [Text], is_limited: Bool, needs_x: Bool) -> F64? {
     if word == "x" { follows_x = true }
     if word != "dozen" and not is_figure(word) { continue }
     next = words.get(at + 1) else ""
-    if is_figure(word) and (next == "%" or leading_unit(words[at + 1..]) is not none) {
+    if is_figure(word) and (next == "%" or unit_at(words, at + 1) is not none) {
       follows_x = false
       continue
     }
@@ -166,25 +166,25 @@ fn without_prices(entry: Entry) -> List<Text> {
   // This goes backward, so that in "9 € 8€" the first sign finds the 8 already taken.
   for at, word in reverse entry.words {
     if last_letters is none and is_letters(word) { last_letters = at }
-    (start, end) = entry.price_at(at, next_price, last_letters is not none) else continue
+    (start, sum_end) = entry.sum_at(at, next_price, last_letters is not none) else continue
+    end = price_end(entry.words[..next_price], sum_end)
     for part in start..end { prices.add(part) }
     next_price = start
 
-    // The p of "99p" is no word.
+    // Letters in a price, as in "99p per kg", don't count.
     if last_letters is some(last) and last < end { last_letters = none }
   }
 
   var rest = List<Text>()
   for at, word in entry.words {
-    // A slash stays behind, or "apples x6 £2/kg" would become 6 kg.
-    if not prices.has(at) { rest.push(word) } else if word.has('/') { rest.push("/") }
+    if not prices.has(at) { rest.push(word) }
   }
 
   rest
 }
 
-// Where the price starts and ends, if the word at `at` is the sign of one.
-fn Entry.price_at(self, at: Size, next_price: Int, letters_follow: Bool) -> (Int, Int)? {
+// Where the sum of money starts and ends, if the word at `at` is the sign of one.
+fn Entry.sum_at(self, at: Size, next_price: Int, letters_follow: Bool) -> (Int, Int)? {
   if @is_small_change(at) { return (number_start(@words, at), at + 1) }
   if @words[at] is not "£" | "$" | "€" { return none }
 
@@ -199,10 +199,9 @@ fn Entry.price_at(self, at: Size, next_price: Int, letters_follow: Bool) -> (Int
   looks_ahead = touches_next or not @touches_number(at)
   if looks_ahead and is_next_free and is_figure(next) and not next.starts_with("/") {
     // The half is part of the price in "wine £3 1/2", but not in "£3 1/2 kg flour".
-    return (
-      at,
-      if is_mixed_number(@words, at + 1) and not letters_follow { at + 3 } else { at + 2 },
-    )
+    has_fraction = is_mixed_number(@words, at + 1)
+      and (not letters_follow or rate_end(@words[..next_price], at + 3) is not none)
+    return (at, if has_fraction { at + 3 } else { at + 2 })
   }
 
   if is_figure(@words.get(at - 1) else "") { (number_start(@words, at), at + 1) } else { none }
@@ -222,13 +221,58 @@ fn number_start(words: [Text], end: Int) -> Int {
   if is_mixed_number(words, end - 2) { end - 2 } else { end - 1 }
 }
 
-fn leading_unit(words: [Text]) -> Unit? {
-  name = match words {
-    ["fl", ".", next, ..] | ["fl", next, ..] => "fl{next}"
-    else => try words.first()
-  }
+// Where a price ends, with whatever it's per, given where its sum of money does.
+fn price_end(words: [Text], sum_end: Int) -> Int {
+  if rate_end(words, sum_end) is some(end) { return end }
 
-  Unit.all.first_where(unit => is_among(name, unit.words))
+  // A slash that touches a number is part of its word, as in "£2/kg" and "£2/100g".
+  last = words.get(sum_end - 1) else ""
+  if not last.has('/') { return sum_end }
+  quantity_end(words, if last.ends_with("/") { sum_end } else { sum_end - 1 }) else sum_end
+}
+
+// Where a "per 100 g" or a "/dozen" ends, if one starts at `from`.
+fn rate_end(words: [Text], from: Int) -> Int? {
+  at = past_marks(words, from)
+  word = try words.get(at)
+  if word is "per" | "/" { return quantity_end(words, at + 1) }
+  if word.starts_with("/") { quantity_end(words, at) } else { none }
+}
+
+// Where a number, a unit or "dozen", or a number with one of those, ends.
+fn quantity_end(words: [Text], from: Int) -> Int? {
+  at = past_marks(words, from)
+  word = try words.get(at)
+  if not is_figure(word) { return unit_or_dozen_end(words, at) }
+  (_, after_slash) = word.cut('/')
+  is_mixed = is_digits(ungrouped(after_slash else word)) and is_fraction(words.get(at + 1) else "")
+  end = if is_mixed { at + 2 } else { at + 1 }
+  unit_or_dozen_end(words, end) else end
+}
+
+fn unit_or_dozen_end(words: [Text], from: Int) -> Int? {
+  at = past_marks(words, from)
+  if words.get(at) is some("dozen") { at + 1 } else { unit_at(words, at)?.1 }
+}
+
+// The unit that's named next, and where its name ends, with any full stop.
+fn unit_at(words: [Text], from: Int) -> (Unit, Int)? {
+  first = past_marks(words, from)
+  word = try words.get(first)
+  last = if word == "fl" { past_marks(words, past_stop(words, first + 1)) } else { first }
+  name = if last == first { word } else { "{word}{try words.get(last)}" }
+  unit = try Unit.all.first_where(each => is_among(name, each.words))
+  (unit, past_stop(words, last + 1))
+}
+
+fn past_marks(words: [Text], from: Int) -> Int {
+  var at = from
+  while words.get(at) is some(word) and is_mark(word) { at += 1 }
+  at
+}
+
+fn past_stop(words: [Text], at: Int) -> Int {
+  if words.get(at) is some(".") { at + 1 } else { at }
 }
 
 // Drops each comma that has exactly three digits after it.
