@@ -28,6 +28,24 @@ test "mg, gr and fl oz are units" {
   expect grams_of(each("12 fl oz cream", "cream 12 FL. OZ.")) == grams_of("12 oz cream")
 }
 
+test "fluid ounces and millilitres can be spelled out" {
+  expect grams_of("12 fluid ounce{each("", "s")} cream") == grams_of("12 fl oz cream")
+  expect grams_of("500 millilitres cream") == 500.0
+  expect grams_of("1,500 {each("millilitre", "milliliters")} cream") == 1500.0
+}
+
+test "half a unit or a dozen is ½ of it" {
+  expect grams_of("{each("half a dozen", "half dozen", "a half-dozen")} eggs") == 360.0
+  expect grams_of("half a gallon of milk") == 1892.5
+  expect grams_of(each("Half an ounce of yeast", "half a fl oz vanilla")) == 14.0
+  expect grams_of(each("2 x half a kilo rice", "2 * half a kilo rice")) == 1000.0
+  expect grams_of("eggs x12 £2{each(" per ", "/")}{each("half dozen", "half a kilo")}") == 720.0
+}
+
+test "any other half is no amount" {
+  expect grams_of(each("half a melon", "half melon", "half kilo melon", "melon half a")) == 1800.0
+}
+
 test "a comma groups thousands only before three digits and a small unit" {
   expect grams_of(each("1,500 g rice", "1,500ml milk", "1,500,000 mg salt")) == 1500.0
   expect grams_of("1,500.5 grams rice") == 1500.5

@@ -101,6 +101,7 @@ for heaviest, items in [
     ("2.5 kg potatoes", ["bananas 99p", "milk 2 l 99p", "lemons 50¢", "2.5 kg potatoes"]),
     ("2€ 30 eggs", ["wine 3€50", "2€ 30 eggs"]),
     ("apples x6 £2 per 100 g", ["eggs x6 £3/dozen", "apples x6 £2 per 100 g"]),
+    ("half a gallon of milk", ["half a dozen oranges", "12 fluid ounces cream", "half a gallon of milk"]),
 ]:
     picture = Picture(items, 1)
     check_everything_is_carried(picture, items)
