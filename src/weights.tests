@@ -8,9 +8,11 @@ data Measure { grams: F64, spellings: List<Text>, is_grouped: Bool = false }
 const measures: List<Measure> = [
   Measure { grams: 0.001, spellings: ["mg"], is_grouped: true },
   Measure { grams: 1, spellings: ["g", "gr", "gram", "Grams", "ml"], is_grouped: true },
+  Measure { grams: 1, spellings: ["millilitre", "millilitres", "milliliters"], is_grouped: true },
   Measure { grams: 10, spellings: ["cl"] },
   Measure { grams: 1000, spellings: ["kg", "kilos", "L", "litres"] },
   Measure { grams: 28, spellings: ["oz", "fl oz", "fl. oz.", "floz"] },
+  Measure { grams: 28, spellings: ["ounces", "fluid ounce", "Fluid Ounces"] },
   Measure { grams: 454, spellings: ["lb", "pounds"] },
   Measure { grams: 568, spellings: ["pt", "pints"] },
   Measure { grams: 3785, spellings: ["gal"] },
@@ -154,6 +156,13 @@ test "no later number takes away from dozens" (dozens: Packs, number: Whole) {
   expect grams_of(entry) == grams_of("{12 * dozens} eggs")
 }
 
+test "half of any unit, or of a dozen, weighs as ½ of it does" (amount: Measured) {
+  half = each("half a", "Half an", "half-a")
+  unit = each(amount.unit_name(), "dozen")
+  (before, after) = each(("", " eggs"), ("eggs ", ""), ("3 x ", " eggs"), ("3 eggs ", " x2"))
+  expect grams_of("{before}{half} {unit}{after}") == grams_of("{before}½ {unit}{after}")
+}
+
 type Sign = pound | dollar | euro
 
 // Such as "£12.99", "£ 12.99", "12.99€", "12.99 €", "12€99", "99p" and "99¢".
@@ -166,7 +175,7 @@ type Tag =
   | pence
   | cents
 
-type Per = number | unit | dozen | number_and_unit | number_and_dozen
+type Per = number | unit | dozen | number_and_unit | number_and_dozen | half_unit | half_dozen
 
 // Such as " per 100 g" or "/dozen".
 data Rate { joint: u8, per: Per, amount: Measured }
@@ -180,6 +189,8 @@ fn Rate.written(self) -> Text {
     :dozen => "{joint}dozen"
     :number_and_unit => "{joint}{@amount.number().trim()}{gap}{@amount.unit_name()}"
     :number_and_dozen => "{joint}{@amount.number().trim()}{gap}dozen"
+    :half_unit => "{joint}half a {@amount.unit_name()}"
+    :half_dozen => "{joint}half dozen"
   }
 }
 
@@ -209,6 +220,7 @@ test "a price at the end of any text leaves its weight alone" (entry: Text, pric
 
 const jumble: List<Text> = """
   tea eggs x × * dozen % g kg fl oz 2 6 80 1,500 1.5 1/2 ½ 1½ £3 4€ (£5) € 9p 9¢ 3€50 p per / £2/
+  half a fluid ounce
   """.words()
   .map(word => word)
 
@@ -224,15 +236,21 @@ test "a price at the end of a jumble of amounts and prices leaves its weight alo
 fn continues_number(text: Str) -> Bool {
   ["1/4", "1/2", "3/4", "¼", "½", "¾"].any(fraction => text.starts_with(fraction))
     or measures.any(measure => measure.spellings.any(unit => "{text} ".starts_with("{unit} ")))
-    or text.starts_with("oz.")
+    or ["oz.", "ounce", "Ounces"].any(unit => text.starts_with(unit))
 }
 
 test "a price between any two words leaves an entry's weight alone" (
   amount: Measured,
   price: Price,
 ) {
-  entry =
-    each(amount.entry("flour"), "{amount.number()} eggs", "tea x {amount.packs}", "2 * 6 eggs")
+  entry = each(
+    amount.entry("flour"),
+    "{amount.number()} eggs",
+    "tea x {amount.packs}",
+    "2 * 6 eggs",
+    "half a {amount.unit_name()} flour",
+  )
+
   words = entry.words().list()
   for at in 0..=words.size {
     before = words[..at].join(" ")
