@@ -4,8 +4,7 @@
 - **Does every `x` multiply?** It does, so "a dozen eggs x2" is 24 eggs. But "frame 8 x 10" is then 80
   frames. A list can't say which is meant.
 - **Should more kinds of amount be read?** README.md doesn't give these, and each is misread with no
-  warning: "1-1/2 lb" (as ½ lb), "1 lb 8 oz" (8 oz), "12 fluid ounces cream"
-  (twelve cartons), "500 millilitres" and "⅓ kg" (no amount), and "half a dozen" (twelve).
+  warning: "1-1/2 lb" (as ½ lb), "1 lb 8 oz" (8 oz) and "⅓ kg" (no amount).
 - **Is "honey dew melon" a jar?** It is, and so is "honey roast ham". Letting the last word decide
   would mend those, but make "tuna in spring water" a bottle of water.
 - **Should `，` and `、` separate things?** They don't, so a Chinese or Japanese list on one line is one

@@ -20,10 +20,12 @@ no scripts or fonts. A viewer that can't animate shows the opening pose.
 
 ## Amounts
 - The units are `mg`, `g`, `gr`, `kg`, `oz`, `lb`, `ml`, `cl`, `l`, `fl oz`, `pt` and `gal`, and most
-  can be spelled out. A fluid ounce weighs an ounce.
+  can be spelled out, as in `millilitres` and `fluid ounces`. A fluid ounce weighs an ounce.
 - `½`, `¼`, `¾` and `1/2` are fractions. After a whole number they add to it, as in `1½` or `1 1/2`.
-- Before `mg`, `g`, `gr`, `gram` or `ml`, a comma with exactly three digits after it groups
-  thousands, so `1,500 g` is 1.5 kg. Any other comma in a number is a decimal point.
+- Before a unit or `dozen`, `half a` and `half an` read as `½`. So does the `half` in `half dozen`.
+- Before `mg`, `g`, `gr`, `gram`, `ml`, `millilitre` or `milliliter`, a comma with exactly three
+  digits after it groups thousands, so `1,500 g` is 1.5 kg. Any other comma in a number is a
+  decimal point.
 - An `x` or `×` multiplies, so `2 x 6 eggs` are twelve, and `a dozen eggs x2` are twenty-four. A `*`
   between two numbers is an `x`.
 - **In an entry with a unit, a count multiplies the measure only if an `x` stands next to that

@@ -38,10 +38,10 @@ pub table Kind | usual: F64 | each: F64 | words: Str {
 // Before a unit that `groups` thousands, 1,500 is 1500. Before any other, it's one and a half.
 table Unit   | grams: F64 | groups: Bool | words: Str {
   milligram  | 0.001      | true         | "mg"
-  gram       | 1          | true         | "g gr gram ml"
+  gram       | 1          | true         | "g gr gram ml millilitre milliliter"
   centilitre | 10         | false        | "cl"
   kilogram   | 1000       | false        | "kg kilo kilogram l litre liter"
-  ounce      | 28         | false        | "oz ounce floz"
+  ounce      | 28         | false        | "oz ounce floz fluidounce"
   pound      | 454        | false        | "lb pound"
   pint       | 568        | false        | "pt pint"
   gallon     | 3785       | false        | "gal gallon"
@@ -67,7 +67,9 @@ pub fn grams_of(item: Str) -> F64 {
   // So it's never NaN, which would be neither heavier nor lighter than anything.
   claim result >= 0.0
 
-  marked = with_stars_read(with_fractions_joined(without_prices(entry_of(item))))
+  // Prices go first, so that what's on either side of one reads as if it weren't there.
+  unpriced = without_prices(entry_of(item))
+  marked = with_stars_read(with_fractions_joined(with_halves_read(unpriced)))
   words = marked.filter(word => not is_mark(word))
   kind = kind_in(words)
   measure = measure_in(words)
@@ -131,14 +133,13 @@ fn count_in(words: [Text], is_limited: Bool, needs_x: Bool) -> F64? {
 
 // Whether an x stands next to the count that the word at `at` is part of, such as "2 dozen".
 fn is_next_to_x(words: [Text], at: Size) -> Bool {
-  previous = words.get(at - 1) else ""
-  first = if words[at] == "dozen" and (previous == "a" or is_figure(previous)) {
-    at - 1
-  } else {
-    at
+  last = if words.get(at + 1) is some("dozen") { at + 1 } else { at }
+  var first = last
+  if words[last] == "dozen" {
+    if is_figure(words.get(first - 1) else "") { first -= 1 }
+    if words.get(first - 1) is some("a") { first -= 1 }
   }
 
-  last = if words.get(at + 1) is some("dozen") { at + 1 } else { at }
   words.get(first - 1) is some("x") or words.get(last + 1) is some("x")
 }
 
@@ -243,7 +244,7 @@ fn rate_end(words: [Text], from: Int) -> Int? {
 fn quantity_end(words: [Text], from: Int) -> Int? {
   at = past_marks(words, from)
   word = try words.get(at)
-  if not is_figure(word) { return unit_or_dozen_end(words, at) }
+  if not is_figure(word) { return unit_or_dozen_end(words, half_end(words, at) else at) }
   (_, after_slash) = word.cut('/')
   is_mixed = is_digits(ungrouped(after_slash else word)) and is_fraction(words.get(at + 1) else "")
   end = if is_mixed { at + 2 } else { at + 1 }
@@ -259,7 +260,7 @@ fn unit_or_dozen_end(words: [Text], from: Int) -> Int? {
 fn unit_at(words: [Text], from: Int) -> (Unit, Int)? {
   first = past_marks(words, from)
   word = try words.get(first)
-  last = if word == "fl" { past_marks(words, past_stop(words, first + 1)) } else { first }
+  last = if word is "fl" | "fluid" { past_marks(words, past_stop(words, first + 1)) } else { first }
   name = if last == first { word } else { "{word}{try words.get(last)}" }
   unit = try Unit.all.first_where(each => is_among(name, each.words))
   (unit, past_stop(words, last + 1))
@@ -284,6 +285,28 @@ fn ungrouped(figure: Str) -> Text {
   }
 
   plain
+}
+
+fn with_halves_read(words: [Text]) -> List<Text> {
+  var rest = List<Text>(), at = 0
+  while at < words.size {
+    end = half_end(words, at)
+    rest.push(if end is none { words[at] } else { "½" })
+    at = end else (at + 1)
+  }
+
+  rest
+}
+
+// Where the words end that stand for ½ in "half a kilo", "half an ounce" or "half dozen".
+fn half_end(words: [Text], at: Int) -> Int? {
+  if words.get(at) is not some("half") { return none }
+  next = past_marks(words, at + 1)
+  match try words.get(next) {
+    "dozen" => next
+    "a" | "an" if unit_or_dozen_end(words, next + 1) is not none => next + 1
+    else => none
+  }
 }
 
 // Makes an x of each * that's between two numbers.

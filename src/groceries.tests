@@ -39,6 +39,7 @@ test "half a unit or a dozen is ½ of it" {
   expect grams_of("half a gallon of milk") == 1892.5
   expect grams_of(each("Half an ounce of yeast", "half a fl oz vanilla")) == 14.0
   expect grams_of(each("2 x half a kilo rice", "2 * half a kilo rice")) == 1000.0
+  expect grams_of(each("half a dozen x 330 ml", "330 ml x a half dozen")) == 1980.0
   expect grams_of("eggs x12 £2{each(" per ", "/")}{each("half dozen", "half a kilo")}") == 720.0
 }
 
