@@ -47,6 +47,17 @@ test "any other half is no amount" {
   expect grams_of(each("half a melon", "half melon", "half kilo melon", "melon half a")) == 1800.0
 }
 
+test "ounces straight after pounds add to them" {
+  expect grams_of("{each("1 lb 8 oz", "1lb8oz", "1 lb. 8 oz.", "1-lb 8-oz")} mince") == 678.0
+  expect grams_of(each("2 x 1 lb 8 oz mince", "3 packs mince 1 lb 8 oz x2")) == 1356.0
+}
+
+test "of any other two measures, the later one is used" {
+  expect grams_of("1 lb {each("(16 oz)", "- 16 oz", "mince 16 oz", "16 fl oz")}") == 448.0
+  expect grams_of(each("1 kg 16 oz", "1 lb 8 oz 16 oz")) == 448.0
+  expect grams_of(each("8 oz 1 lb", "2 lb 1 lb")) == 454.0
+}
+
 test "a comma groups thousands only before three digits and a small unit" {
   expect grams_of(each("1,500 g rice", "1,500ml milk", "1,500,000 mg salt")) == 1500.0
   expect grams_of("1,500.5 grams rice") == 1500.5

@@ -102,6 +102,7 @@ for heaviest, items in [
     ("2€ 30 eggs", ["wine 3€50", "2€ 30 eggs"]),
     ("apples x6 £2 per 100 g", ["eggs x6 £3/dozen", "apples x6 £2 per 100 g"]),
     ("half a gallon of milk", ["half a dozen oranges", "12 fluid ounces cream", "half a gallon of milk"]),
+    ("2 lb 8 oz mince", ["1 kg flour", "500 millilitres cream", "2 lb 8 oz mince"]),
 ]:
     picture = Picture(items, 1)
     check_everything_is_carried(picture, items)
