@@ -38,12 +38,11 @@ data Measured {
 
 fn Measured.measure(self) -> Measure { measures[Int(@unit) % measures.size] }
 
-fn Measured.grams(self) -> F64 {
-  F64(@packs) * (F64(@whole) + F64(@quarters) / 4.0) * @measure().grams
-}
+fn Measured.size(self) -> F64 { F64(@whole) + F64(@quarters) / 4.0 }
+fn Measured.grams(self) -> F64 { F64(@packs) * @size() * @measure().grams }
+fn Measured.number(self) -> Text { @number_for(@measure().is_grouped) }
 
-fn Measured.number(self) -> Text {
-  is_grouped = @measure().is_grouped
+fn Measured.number_for(self, is_grouped: Bool) -> Text {
   whole = if @groups_thousands and is_grouped { @whole.with_commas() } else { "{@whole}" }
   if @quarters == 0 { return whole }
   lead = if @whole == 0 { "" } else { whole[..] }
@@ -163,6 +162,24 @@ test "half of any unit, or of a dozen, weighs as ½ of it does" (amount: Measure
   expect grams_of("{before}{half} {unit}{after}") == grams_of("{before}½ {unit}{after}")
 }
 
+// Such as "1 lb 8 oz".
+data Imperial { pounds: Measured, ounces: Measured, spelling: u8 }
+
+fn Imperial.grams(self) -> F64 { 454.0 * @pounds.size() + 28.0 * @ounces.size() }
+
+fn Imperial.written(self) -> Text {
+  (pound, ounce) = [("lb", "oz"), ("lbs.", "oz."), ("pounds", "ounces")][Int(@spelling) % 3]
+  gap = if @pounds.is_spaced { " " } else { "" }
+  (pounds, ounces) = (@pounds.number_for(is_grouped: false), @ounces.number_for(is_grouped: false))
+  "{pounds}{gap}{pound} {ounces}{gap}{ounce}"
+}
+
+test "pounds and ounces weigh their sum, however they're written" (amount: Imperial, packs: Packs) {
+  entry = each("{packs} x {amount.written()} mince", "4 mince pies {amount.written()} x{packs}")
+  grams = F64(packs) * amount.grams()
+  expect grams_of(entry).is_near(grams, 1e-9 * grams)
+}
+
 type Sign = pound | dollar | euro
 
 // Such as "£12.99", "£ 12.99", "12.99€", "12.99 €", "12€99", "99p" and "99¢".
@@ -220,7 +237,7 @@ test "a price at the end of any text leaves its weight alone" (entry: Text, pric
 
 const jumble: List<Text> = """
   tea eggs x × * dozen % g kg fl oz 2 6 80 1,500 1.5 1/2 ½ 1½ £3 4€ (£5) € 9p 9¢ 3€50 p per / £2/
-  half a fluid ounce
+  half a fluid ounce lb
   """.words()
   .map(word => word)
 
@@ -248,6 +265,7 @@ test "a price between any two words leaves an entry's weight alone" (
     "{amount.number()} eggs",
     "tea x {amount.packs}",
     "2 * 6 eggs",
+    "2 lb 8 oz mince",
     "half a {amount.unit_name()} flour",
   )
 
