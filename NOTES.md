@@ -4,7 +4,7 @@
 - **Does every `x` multiply?** It does, so "a dozen eggs x2" is 24 eggs. But "frame 8 x 10" is then 80
   frames. A list can't say which is meant.
 - **Should more kinds of amount be read?** README.md doesn't give these, and each is misread with no
-  warning: "1-1/2 lb" (as ½ lb), "1 lb 8 oz" (8 oz) and "⅓ kg" (no amount).
+  warning: "1-1/2 lb" (as ½ lb) and "⅓ kg" (no amount).
 - **Is "honey dew melon" a jar?** It is, and so is "honey roast ham". Letting the last word decide
   would mend those, but make "tuna in spring water" a bottle of water.
 - **Should `，` and `、` separate things?** They don't, so a Chinese or Japanese list on one line is one
@@ -42,6 +42,8 @@
   (6 x 330 ml)" is six bottles.
 - Brackets and other marks don't part a count from its `x`, but a word does. So "(24) x 330 ml" is 24
   cans, and "24 cans x 330 ml" is one. "2 dozen" and "a dozen" are each one count.
+- Of two measures, the later one is used. Ounces add to pounds only with nothing but a space or a
+  full stop between, and fluid ounces never do. So "1 lb (16 oz)" is 16 oz.
 - An entry has a unit only if a number comes before it, so "200 napkins size L" has none.
 - Only a space may come between a whole number and its fraction, or a price and its sign. So
   "2 × 1/2 kg" is 1 kg, and "2 € (6 eggs)" is six eggs.

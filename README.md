@@ -21,6 +21,7 @@ no scripts or fonts. A viewer that can't animate shows the opening pose.
 ## Amounts
 - The units are `mg`, `g`, `gr`, `kg`, `oz`, `lb`, `ml`, `cl`, `l`, `fl oz`, `pt` and `gal`, and most
   can be spelled out, as in `millilitres` and `fluid ounces`. A fluid ounce weighs an ounce.
+- Ounces straight after pounds add to them, so `1 lb 8 oz` is 678 g.
 - `½`, `¼`, `¾` and `1/2` are fractions. After a whole number they add to it, as in `1½` or `1 1/2`.
 - Before a unit or `dozen`, `half a` and `half an` read as `½`. So does the `half` in `half dozen`.
 - Before `mg`, `g`, `gr`, `gram`, `ml`, `millilitre` or `milliliter`, a comma with exactly three

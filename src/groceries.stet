@@ -36,15 +36,16 @@ pub table Kind | usual: F64 | each: F64 | words: Str {
 }
 
 // Before a unit that `groups` thousands, 1,500 is 1500. Before any other, it's one and a half.
-table Unit   | grams: F64 | groups: Bool | words: Str {
-  milligram  | 0.001      | true         | "mg"
-  gram       | 1          | true         | "g gr gram ml millilitre milliliter"
-  centilitre | 10         | false        | "cl"
-  kilogram   | 1000       | false        | "kg kilo kilogram l litre liter"
-  ounce      | 28         | false        | "oz ounce floz fluidounce"
-  pound      | 454        | false        | "lb pound"
-  pint       | 568        | false        | "pt pint"
-  gallon     | 3785       | false        | "gal gallon"
+table Unit    | grams: F64 | groups: Bool | words: Str {
+  milligram   | 0.001      | true         | "mg"
+  gram        | 1          | true         | "g gr gram ml millilitre milliliter"
+  centilitre  | 10         | false        | "cl"
+  kilogram    | 1000       | false        | "kg kilo kilogram l litre liter"
+  ounce       | 28         | false        | "oz ounce"
+  fluid_ounce | 28         | false        | "floz fluidounce"
+  pound       | 454        | false        | "lb pound"
+  pint        | 568        | false        | "pt pint"
+  gallon      | 3785       | false        | "gal gallon"
 }
 
 pub fn kind_of(item: Str) -> Kind { kind_in(entry_of(item).words) }
@@ -72,7 +73,7 @@ pub fn grams_of(item: Str) -> F64 {
   marked = with_stars_read(with_fractions_joined(with_halves_read(unpriced)))
   words = marked.filter(word => not is_mark(word))
   kind = kind_in(words)
-  measure = measure_in(words)
+  measure = measure_in(marked)
   is_limited = measure is none and not is_sold_singly(kind, words)
   match count_in(words, is_limited, needs_x: measure is not none) {
     some(count) => count * (measure else kind.each)
@@ -80,18 +81,27 @@ pub fn grams_of(item: Str) -> F64 {
   }
 }
 
-// The grams of the last number that has a unit.
+// The grams of the last number that has a unit. Ounces straight after pounds add to them. This
+// needs the marks, to tell "1 lb 8 oz" from "1 lb (16 oz)".
 fn measure_in(words: [Text]) -> F64? {
   claim if result is some(grams) { grams > 0.0 }
 
-  for at, word in reverse words {
+  var measure: F64? = none, pounds_end: Int? = none
+  for at, word in words {
+    invariant if measure is some(grams) { grams > 0.0 }
+
     if not is_figure(word) { continue }
-    (unit, _) = unit_at(words, at + 1) else continue
-    number = if unit.groups { number_in(ungrouped(word)) } else { number_in(word) }
-    if number is some(units) and units * unit.grams > 0.0 { return units * unit.grams }
+    (unit, end) = unit_at(words, at + 1) else continue
+    number = number_in(if unit.groups { ungrouped(word) } else { word }) else continue
+    pounds = if unit == :ounce and pounds_end == at { measure } else { none }
+    grams = (pounds else 0.0) + number * unit.grams
+    if grams > 0.0 {
+      measure = grams
+      pounds_end = if unit == :pound { end } else { none }
+    }
   }
 
-  none
+  measure
 }
 
 // A number that goes with an x multiplies the count so far. Any other replaces it, unless it's in
