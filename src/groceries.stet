@@ -209,13 +209,23 @@ fn Entry.sum_at(self, at: Size, next_price: Int, letters_follow: Bool) -> (Int, 
   is_next_free = at + 1 < next_price or (touches_next and @is_small_change(at + 2))
   looks_ahead = touches_next or not @touches_number(at)
   if looks_ahead and is_next_free and is_figure(next) and not next.starts_with("/") {
-    // The half is part of the price in "wine £3 1/2", but not in "£3 1/2 kg flour".
-    has_fraction = is_mixed_number(@words, at + 1)
-      and (not letters_follow or rate_end(@words[..next_price], at + 3) is not none)
+    has_fraction =
+      is_digits(ungrouped(next)) and is_price_fraction(@words[..next_price], at + 2, letters_follow)
     return (at, if has_fraction { at + 3 } else { at + 2 })
   }
 
   if is_figure(@words.get(at - 1) else "") { (number_start(@words, at), at + 1) } else { none }
+}
+
+// The half is part of the price in "wine £3 1/2", "£3 1/2 per kg" and "£3 1/2/kg", but not in
+// "£3 1/2 kg flour".
+fn is_price_fraction(words: [Text], at: Int, letters_follow: Bool) -> Bool {
+  word = words.get(at) else return false
+  if is_fraction(word) {
+    return not letters_follow or rate_end(words, at + 1) is not none
+  }
+
+  word.cut_last('/') is (fraction, some(_)) and is_fraction(fraction)
 }
 
 fn Entry.is_small_change(self, at: Int) -> Bool {
@@ -255,7 +265,7 @@ fn quantity_end(words: [Text], from: Int) -> Int? {
   at = past_marks(words, from)
   word = try words.get(at)
   if not is_figure(word) { return unit_or_dozen_end(words, half_end(words, at) else at) }
-  (_, after_slash) = word.cut('/')
+  (_, after_slash) = word.cut_last('/')
   is_mixed = is_digits(ungrouped(after_slash else word)) and is_fraction(words.get(at + 1) else "")
   end = if is_mixed { at + 2 } else { at + 1 }
   unit_or_dozen_end(words, end) else end

@@ -166,6 +166,7 @@ test "what a price is per is part of the price" {
   rate = each("per 100 g", "/ 100g", "(per 100 g)", "per 5-lb bag", "per 2 dozen", "per 4", "/4")
   expect grams_of("apples x6 {each("£2", "99p", "2 €", "3€50", "£2 1/2")} {rate}") == 960.0
   expect grams_of("wine £3 1/2 {each("per litre", "£4/l")}") == grams_of("wine")
+  expect grams_of("eggs x6 £3 1/2{each("/dozen", "/ 100 g", "/1 1/2 kg")}") == 360.0
 }
 
 test "a price is per one thing, and only a price is" {
