@@ -1,17 +1,17 @@
 # Notes
 
 ## Open questions
-- **Does every `x` multiply?** It does, so "a dozen eggs x2" is 24 eggs. But "frame 8 x 10" is then 80
-  frames. A list can't say which is meant.
-- **Should more kinds of amount be read?** README.md doesn't give these, and each is misread with no
-  warning: "1-1/2 lb" (as ½ lb) and "⅓ kg" (no amount).
-- **Is "honey dew melon" a jar?** It is, and so is "honey roast ham". Letting the last word decide
-  would mend those, but make "tuna in spring water" a bottle of water.
-- **Should `，` and `、` separate things?** They don't, so a Chinese or Japanese list on one line is one
-  parcel. Splitting there would also split a number such as "１，０００".
-- **Must everything be in view all the time?** It isn't. Bags that hang together overlap, so a thing
-  may be behind another bag for most of the loop. It only has to come into view at some point. In
-  a list of thousands, things are too small to make out even then, since there are only eight bags.
+- **Should an `x` between two counts multiply a measure by both?** It does, since it stands next to
+  both, as "2 x 6 beers 330 ml" needs. But "wine 75cl 2019 x6" is then 9 tonnes, and
+  "2 x 80 tea bags 250 g" is 40 kg.
+- **Is the `*` in "330 ml * 24" an `x`?** It isn't, since it has a unit on one side and not a number.
+  So that's one can, and so is "24 cans x 330 ml", where a word parts the count from the `x`.
+- **Does "half a" add to a number before it?** It does, since it reads as `½`. So "milk x2 half a
+  gallon" is 2½ gallons. The alternative is that only a written fraction adds.
+- **Whose is a fraction that's next to a price's number?** The price's, in "melon £3 ½", "eggs 6 ½p"
+  and "£2 per 6 ½ kg flour", though any of them could be a price that was added to an amount.
+- **Should "£3 a dozen" be a price, as "£3 per dozen" is?** Only the "£3" is, so "eggs x6 £3 a dozen"
+  is 72 eggs.
 
 ## What must always hold
 1. Everything on my list is carried, from the first moment to the last.
@@ -40,8 +40,8 @@
   "12 eggs (2 x 6)" and "a dozen eggs size 2" are twelve, and so are "2 boxes of 12 eggs".
   In an entry with a unit, that's of the counts that are next to an `x`, so "6 x 330 ml beer
   (6 x 330 ml)" is six bottles.
-- Brackets and other marks don't part a count from its `x`, but a word does. So "(24) x 330 ml" is 24
-  cans, and "24 cans x 330 ml" is one. "2 dozen" and "a dozen" are each one count.
+- Brackets and other marks don't part a count from its `x`, so "(24) x 330 ml" is 24 cans. "2 dozen"
+  and "a dozen" are each one count.
 - Of two measures, the later one is used. Ounces add to pounds only with nothing but a space or a
   full stop between, and fluid ounces never do. So "1 lb (16 oz)" is 16 oz.
 - An entry has a unit only if a number comes before it, so "200 napkins size L" has none.

@@ -43,6 +43,11 @@ no scripts or fonts. A viewer that can't animate shows the opening pose.
 - `2 tins 400 g` is 400 g, since a list can't say whether a measure is of each or of all. For two
   tins of that size, write `2 x 400 g tins`.
 - A sign with a space on both sides takes the number after it, so `2 € 6 eggs` are two eggs.
+- An `x` in a size multiplies too, so `frame 8 x 10` is 80 frames.
+- `1-1/2` and `⅓` aren't read as such: `1-1/2 lb` is ½ lb, and `⅓ kg` is no amount.
+- `honey dew melon` is a jar, because of the word `honey`.
+- `，` and `、` don't separate things.
+- A thing needn't be in view all the time. It may be behind another bag for most of the loop.
 
 ## What's proved
 These hold for every list and seed, unless the program stops with a panic.

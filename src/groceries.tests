@@ -175,6 +175,13 @@ test "a price is per one thing, and only a price is" {
   expect grams_of(each("rice per 500 g", "£2 rice per 500 g", "rice £ per 500 g")) == 500.0
 }
 
+test "the limits that README.md gives" {
+  expect grams_of("frame 8 x 10") == 80.0 * grams_of("1 frame")
+  expect grams_of("1-1/2 lb mince") == 227.0
+  expect grams_of("⅓ kg mince") == grams_of("mince")
+  expect kind_of("honey dew melon") == :jar
+}
+
 test "every word names just one kind" {
   kind = each(Kind.all)
   for word in kind.words.words() { expect kind_of(word) == kind }

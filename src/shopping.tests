@@ -23,6 +23,7 @@ test "amounts and repeats are kept" {
   expect parse("1,5 kg flour,2 eggs,2 eggs") == ["1,5 kg flour", "2 eggs", "2 eggs"]
 }
 
+expect parse("豆腐，米、茶") == ["豆腐，米、茶"]
 expect parse(" \n,\t;\u{a0}").is_empty()
 expect parse("•\u{feff}").is_empty()
 
