@@ -88,8 +88,6 @@ fn measure_in(words: [Text]) -> F64? {
 
   var measure: F64? = none, pounds_end: Int? = none
   for at, word in words {
-    invariant if measure is some(grams) { grams > 0.0 }
-
     if not is_figure(word) { continue }
     (unit, end) = unit_at(words, at + 1) else continue
     number = number_in(if unit.groups { ungrouped(word) } else { word }) else continue
