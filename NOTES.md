@@ -1,17 +1,10 @@
 # Notes
 
 ## Open questions
-- **Should an `x` between two counts multiply a measure by both?** It does, since it stands next to
-  both, as "2 x 6 beers 330 ml" needs. But "wine 75cl 2019 x6" is then 9 tonnes, and
-  "2 x 80 tea bags 250 g" is 40 kg.
-- **Is the `*` in "330 ml * 24" an `x`?** It isn't, since it has a unit on one side and not a number.
-  So that's one can, and so is "24 cans x 330 ml", where a word parts the count from the `x`.
-- **Does "half a" add to a number before it?** It does, since it reads as `½`. So "milk x2 half a
-  gallon" is 2½ gallons. The alternative is that only a written fraction adds.
-- **Whose is a fraction that's next to a price's number?** The price's, in "melon £3 ½", "eggs 6 ½p"
-  and "£2 per 6 ½ kg flour", though any of them could be a price that was added to an amount.
-- **Should "£3 a dozen" be a price, as "£3 per dozen" is?** Only the "£3" is, so "eggs x6 £3 a dozen"
-  is 72 eggs.
+- **What is one character?** It's what a reader sees as one, for the limits of 200 and for lozenges.
+  So an `e` with a combining accent is `é`, and an emoji that's made of several is one lozenge. The
+  alternative is to count code points.
+- **Is 999.5 g "under a kilo"?** It is, so it's stitched as `1000 g`, and not as `1.0 kg`.
 
 ## What must always hold
 1. Everything on my list is carried, from the first moment to the last.
@@ -25,9 +18,16 @@
    list and the seed, so another list or seed gives another order, unless the two match by chance.
 8. The linen puckers toward whatever is heaviest, with my amounts read by the rules in README.md.
 9. Adding a price in any of README.md's forms never changes what an entry weighs, except that a sign
-   with a space on both sides takes the number after it.
+   with a space on both sides takes the number after it, and a fraction next to a price's number
+   goes with the price.
 10. Everything on my list can be seen at some point in the loop, and is never lost behind its own
     bag or the things packed with it.
+11. Every word that I give is stitched whole and in order, inside the border, and never overlaps
+    anything else that's stitched.
+12. The inventory shows each thing exactly as often as it's listed, under the bag that really
+    carries it.
+13. `--motto`, `--inventory` and `--signed` never change the packing, the manoeuvres, the colours or
+    the border's motifs. Without them I get the very same sampler as before they were added.
 
 ## Other rules
 - A comma always separates two things, unless it's between digits, as in "1,5 kg".
@@ -71,3 +71,16 @@
   pocketed on the way to the catch.
 - A list that's empty or isn't UTF-8 is refused, and so is an `--out` that's the list's own file,
   whether the list is named or comes by `<`. Through a pipe, the program can't tell.
+- The argument after `--motto` or `--signed` is its text, even if it starts with a dash.
+- A line break in a motto or signature is white space. Only `|` starts a line.
+- Curly quotes are U+2018 to U+201F, and long dashes are U+2012 to U+2015. `÷` isn't a letter, so it
+  can't be stitched.
+- Pointing at a motto or signature shows all of it as it was typed, with any `|` and spare spaces.
+- A thing's 200 characters are counted in its name, without its bullet or spare spaces.
+- A line with accents that rise above the capitals is set lower, to make room for them.
+- A word that's split gets no hyphen.
+- A group is never parted between the columns. They're as even as that allows, and of two ways that
+  are as even, the left column is the longer.
+- The signature and the weights are in the motto's thread, and the things are in charcoal.
+- The cloth is never shorter than it is with the chosen motto. That size fits a browser's window,
+  and a longer one is 1,000 pixels wide.
