@@ -42,9 +42,22 @@ no scripts or fonts. A viewer that can't animate shows the opening pose.
 ## Limits
 - `2 tins 400 g` is 400 g, since a list can't say whether a measure is of each or of all. For two
   tins of that size, write `2 x 400 g tins`.
-- A sign with a space on both sides takes the number after it, so `2 € 6 eggs` are two eggs.
-- An `x` in a size multiplies too, so `frame 8 x 10` is 80 frames.
-- `1-1/2` and `⅓` aren't read as such: `1-1/2 lb` is ½ lb, and `⅓ kg` is no amount.
+- An `x` between two counts multiplies a measure by both, so `wine 75cl 2019 x6` is 9 tonnes and
+  `2 x 80 tea bags 250 g` is 40 kg. Write `2019 wine 75cl x6` and `80 tea bags 250 g x2`.
+- A word parts a count from its `x`, and a `*` beside a unit is no `x`. So `4 bottles x 2 l water` is
+  one bottle, and `330 ml * 24` is one can. Write `4 x 2 l water` and `330 ml x 24`.
+- `half a` adds to a number before it, so `milk x2 half a gallon` is 2½ gallons. Write
+  `half a gallon of milk x2`.
+- A fraction next to a price's number goes with the price, so `melon £3 ½` is a whole melon,
+  `eggs 6 ½p` has no count, and `£2 per 6 ½ kg flour` has no measure. Write `½ melon £3`,
+  `6 eggs ½p` and `½ kg flour £2 per 6`.
+- `a dozen` after a price is a count, so `eggs x6 £3 a dozen` are 72 eggs. Write
+  `eggs x6 £3 per dozen`.
+- A sign with a space on both sides takes the number after it, so `2 € 6 eggs` are two eggs. Write
+  `2€ 6 eggs`.
+- An `x` in a size multiplies too, so `frame 8 x 10` is 80 frames. Leave the size out.
+- `1-1/2` and `⅓` aren't read as such: `1-1/2 lb` is ½ lb, and `⅓ kg` is no amount. Write `1 1/2 lb`
+  and `1/3 kg`.
 - `honey dew melon` is a jar, because of the word `honey`.
 - `，` and `、` don't separate things.
 - A thing needn't be in view all the time. It may be behind another bag for most of the loop.

@@ -182,6 +182,25 @@ test "the limits that README.md gives" {
   expect kind_of("honey dew melon") == :jar
 }
 
+test "an entry that meets a limit can be written another way" {
+  (entry, grams, instead, meant) = each(
+    ("wine 75cl 2019 x6", 9_085_500.0, "2019 wine 75cl x6", 4500.0),
+    ("2 x 80 tea bags 250 g", 40_000.0, "80 tea bags 250 g x2", 500.0),
+    ("4 bottles x 2 l water", 2000.0, "4 x 2 l water", 8000.0),
+    ("330 ml * 24", 330.0, "330 ml x 24", 7920.0),
+    ("milk x2 half a gallon", 9462.5, "half a gallon of milk x2", 3785.0),
+    ("melon £3 ½", 1800.0, "½ melon £3", 900.0),
+    ("eggs 6 ½p", 400.0, "6 eggs ½p", 360.0),
+    ("£2 per 6 ½ kg flour", 1000.0, "½ kg flour £2 per 6", 500.0),
+    ("eggs x6 £3 a dozen", 4320.0, "eggs x6 £3 per dozen", 360.0),
+    ("2 € 6 eggs", 120.0, "2€ 6 eggs", 360.0),
+    ("1-1/2 lb", 227.0, "1 1/2 lb", 681.0),
+    ("⅓ kg", 500.0, "1/3 kg", 1000.0 / 3.0),
+  )
+
+  expect grams_of(entry) == grams and grams_of(instead).is_near(meant, 1e-9)
+}
+
 test "every word names just one kind" {
   kind = each(Kind.all)
   for word in kind.words.words() { expect kind_of(word) == kind }
