@@ -33,3 +33,17 @@ test "the pucker's path stays under the hook of the bag that it follows" {
     expect geometry.distance(place, frames[tick].hook(1)).is_near(101.0, 1e-6)
   }
 }
+
+// These were taken before there were any options for lettering. Each seed chooses another motto.
+test "a sampler with no words of my own is the same as ever, to the byte" {
+  (seed, hash) = each(
+    (1, u64(7932956806554489708)),
+    (2, u64(659628686056675548)),
+    (3, u64(10542342109318512237)),
+    (5, u64(15596884991793786366)),
+    (14, u64(4459510880278205604)),
+    (15, u64(3165101630816454764)),
+  )
+
+  expect fnv.hash_64(stitch(groceries, seed)) == hash
+}
