@@ -2,6 +2,7 @@
 import markup
 import ./cross_stitch
 import ./geometry { at }
+import ./glyphs
 import ./stitches { Floss }
 
 pub table Motto | first_line: Str    | second_line: Str {
@@ -43,57 +44,8 @@ fn with_room_for_tail(chart: Str) -> Text {
   chart + " {".".repeat(rows[0].size)}".repeat(9 - rows.size)
 }
 
-// The capitals, and whatever else the mottoes use. Rows after the seventh hang below the line.
-table glyph(letter: u8) -> Str {
-  'A'  => ".###. #...# #...# ##### #...# #...# #...#"
-  'B'  => "####. #...# #...# ####. #...# #...# ####."
-  'C'  => ".###. #...# #.... #.... #.... #...# .###."
-  'D'  => "####. .#..# .#..# .#..# .#..# .#..# ####."
-  'E'  => "##### #.... #.... ####. #.... #.... #####"
-  'F'  => "##### #.... #.... ####. #.... #.... #...."
-  'G'  => ".###. #...# #.... #.### #...# #...# .###."
-  'H'  => "#...# #...# #...# ##### #...# #...# #...#"
-  'I'  => "### .#. .#. .#. .#. .#. ###"
-  'J'  => "..### ...#. ...#. ...#. #..#. #..#. .##.."
-  'K'  => "#...# #..#. #.#.. ##... #.#.. #..#. #...#"
-  'L'  => "#.... #.... #.... #.... #.... #...# #####"
-  'M'  => "#...# ##.## #.#.# #.#.# #...# #...# #...#"
-  'N'  => "#...# ##..# ##..# #.#.# #..## #..## #...#"
-  'O'  => ".###. #...# #...# #...# #...# #...# .###."
-  'P'  => "####. #...# #...# ####. #.... #.... #...."
-  'Q'  => ".###. #...# #...# #...# #...# #.#.# .###. ...##"
-  'R'  => "####. #...# #...# ####. #.#.. #..#. #...#"
-  'S'  => ".###. #...# #.... .###. ....# #...# .###."
-  'T'  => "##### #.#.# ..#.. ..#.. ..#.. ..#.. .###."
-  'U'  => "#...# #...# #...# #...# #...# #...# .###."
-  'V'  => "#...# #...# #...# #...# .#.#. .#.#. ..#.."
-  'W'  => "#.....# #.....# #..#..# #..#..# #.#.#.# .#...#. .#...#."
-  'X'  => "#...# #...# .#.#. ..#.. .#.#. #...# #...#"
-  'Y'  => "#...# #...# .#.#. ..#.. ..#.. ..#.. .###."
-  'Z'  => "##### ....# ...#. ..#.. .#... #.... #####"
-  'a'  => "..... ..... .##.. ...#. .###. #..#. .####"
-  'c'  => ".... .... .### #... #... #... .###"
-  'd'  => "...# ...# .### #..# #..# #..# .###"
-  'e'  => ".... .... .##. #..# #### #... .###"
-  'g'  => ".... .... .### #..# #..# #..# .### ...# ###."
-  'h'  => "#... #... ###. #..# #..# #..# #..#"
-  'i'  => ".#. ... ##. .#. .#. .#. ###"
-  'k'  => "#... #... #..# #.#. ##.. #.#. #..#"
-  'l'  => "##. .#. .#. .#. .#. .#. ###"
-  'm'  => "..... ..... ####. #.#.# #.#.# #.#.# #.#.#"
-  'n'  => ".... .... ###. #..# #..# #..# #..#"
-  'o'  => ".... .... .##. #..# #..# #..# .##."
-  'p'  => ".... .... ###. #..# #..# #..# ###. #... #..."
-  'r'  => ".... .... #.## ##.. #... #... #..."
-  's'  => ".... .... .### #... .##. ...# ###."
-  't'  => ".#.. .#.. ###. .#.. .#.. .#.# ..#."
-  'u'  => ".... .... #..# #..# #..# #..# .###"
-  'v'  => "..... ..... #...# #...# .#.#. .#.#. ..#.."
-  'w'  => "..... ..... #...# #...# #.#.# #.#.# .#.#."
-  'y'  => ".... .... #..# #..# #..# #..# .### ...# ###."
-  '.'  => ". . . . . . #"
-  ' '  => ".. .. .. .. .. .. .."
-  else => panic("there's no chart for a letter")
+fn glyph(letter: u8) -> Str {
+  glyphs.chart_for(Char(letter)) else panic("there's no chart for a letter")
 }
 
 test "every motto can be stitched, and fits inside the border" {
