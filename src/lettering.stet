@@ -26,26 +26,20 @@ pub fn alphabet(flosses: [Floss]) -> Html {
   var letters = List<Html>()
   for index, letter in "ABCDEFGHIJKLMNOPQRSTUVWXYZ".bytes {
     center = at(112.5 + 31.0 * F64(index), 124)
-    letters.push(
-      cross_stitch.centered(glyph(letter), center, 4.5, flosses[index / 2 % flosses.size])
-    )
+    chart = glyphs.chart_for(Char(letter)) else panic("every capital has a chart")
+    letters.push(cross_stitch.centered(chart, center, 4.5, flosses[index / 2 % flosses.size]))
   }
 
   Html.join(letters)
 }
 
+// The rows for accents are left out, as far down as they're bare.
 fn chart_of(line: Str) -> Text {
-  letters = line.bytes.map(letter => with_room_for_tail(glyph(letter)))
-  cross_stitch.beside(letters.map(letter => letter[..]), ".")
-}
-
-fn with_room_for_tail(chart: Str) -> Text {
+  letters = line.char_list().map(c => glyphs.letter_for(c) else panic("a letter has no chart"))
+  chart = cross_stitch.beside(letters.map(letter => letter.chart[..]), ".")
   rows = chart.words().list()
-  chart + " {".".repeat(rows[0].size)}".repeat(9 - rows.size)
-}
-
-fn glyph(letter: u8) -> Str {
-  glyphs.chart_for(Char(letter)) else panic("there's no chart for a letter")
+  top = rows[..glyphs.accent_rows].find_where(row => row.has('#')) else glyphs.accent_rows
+  rows[top..].join(" ")
 }
 
 test "every motto can be stitched, and fits inside the border" {
