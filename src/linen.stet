@@ -5,7 +5,11 @@ import ./geometry { Point, angle_of, at, distance }
 import ./stitches { block }
 import ./svg { Loop }
 
-pub fn cloth() -> Html {
+// The cloth is this long, unless its lettering needs more.
+pub const usual_height = 1260
+pub type Height = Int where it >= usual_height
+
+pub fn cloth(height: Height) -> Html {
   var loom = random.new(0), threads = List<Html>()
   for n in 0..30 {
     offset = 2 + 4 * n
@@ -18,15 +22,15 @@ pub fn cloth() -> Html {
   """
     <defs><pattern id='weave' width='120' height='120' patternUnits='userSpaceOnUse'>
     <rect width='120' height='120' fill='#efe5cf'/>{threads}</pattern></defs>
-    <rect width='1000' height='1260' fill='url(#weave)'/>
+    <rect width='1000' height='{height}' fill='url(#weave)'/>
     """
 }
 
-pub fn wooden_frame() -> Html {
+pub fn wooden_frame(height: Height) -> Html {
   """
-    <g stroke-linejoin='miter'><rect x='7' y='7' width='986' height='1246' stroke='#55361f' stroke-width='14'/>
-    <rect x='6' y='6' width='988' height='1248' stroke='#7d5533' stroke-width='3'/>
-    <rect x='16' y='16' width='968' height='1228' stroke='#32200f' stroke-width='4' stroke-opacity='.2'/></g>
+    <g stroke-linejoin='miter'><rect x='7' y='7' width='986' height='{height - 14}' stroke='#55361f' stroke-width='14'/>
+    <rect x='6' y='6' width='988' height='{height - 12}' stroke='#7d5533' stroke-width='3'/>
+    <rect x='16' y='16' width='968' height='{height - 32}' stroke='#32200f' stroke-width='4' stroke-opacity='.2'/></g>
     """
 }
 
@@ -38,12 +42,13 @@ const fold: Html = """
   """
 
 // `weight` is where the heaviest thing is at each tick.
-pub fn pucker(weight: [Point], time: Loop) -> Html {
+pub fn pucker(weight: [Point], height: Height, time: Loop) -> Html {
   // The far parts of the cloth need fewer steps, and at full rate would be most of the file.
   steps = weight.size / 5
   roughly = List.filled_by(steps, step => weight[step * weight.size / steps])
   near = time.moving("<g id='pucker'>{gathers()}</g>", weight)
-  "<defs>{fold}</defs>{strained_threads(roughly, time)}{long_folds(roughly, time)}{near}"
+  threads = strained_threads(roughly, height, time)
+  "<defs>{fold}</defs>{threads}{long_folds(roughly, time)}{near}"
 }
 
 // Short, tight creases all round the weight.
@@ -75,17 +80,28 @@ fn long_folds(weight: [Point], time: Loop) -> Html {
   Html.join(folds)
 }
 
+// This far down, no weight in the scene moves a thread by as much as half a unit.
+const out_of_reach = 2100
+
 // The coarser threads of the warp and the weft, which bend in toward the weight as they pass it.
-fn strained_threads(weight: [Point], time: Loop) -> Html {
+fn strained_threads(weight: [Point], height: Height, time: Loop) -> Html {
   var threads = List<Html>()
   for offset in 40..1000 by 48 {
     x = F64(offset)
-    threads.push(time.morphing(weight.map(place => strained(at(x, 0), at(x, 1260), place))))
+
+    // It bends the same way on any cloth, and runs straight down the rest of a longer one.
+    rest = if height > usual_height { "L{offset} {height}" } else { "" }
+    bends = weight.map(place => strained(at(x, 0), at(x, F64(usual_height)), place) + rest)
+    threads.push(time.morphing(bends))
   }
 
-  for offset in 30..1260 by 48 {
+  for offset in 30..height by 48 {
     y = F64(offset)
-    threads.push(time.morphing(weight.map(place => strained(at(0, y), at(1000, y), place))))
+    if offset < out_of_reach {
+      threads.push(time.morphing(weight.map(place => strained(at(0, y), at(1000, y), place))))
+    } else {
+      threads.push("<path d='{svg.line([at(0, y), at(1000, y)])}'/>")
+    }
   }
 
   "<g stroke='#8a7248' stroke-opacity='.26' stroke-width='1.3'>{threads}</g>"
@@ -117,4 +133,14 @@ test "the cloth is pulled toward the weight, and never past it" (x: u8, y: u8) {
   moved = pulled(point, weight)
   expect distance(moved, weight) < distance(point, weight)
   expect distance(point, moved) < distance(point, weight)
+}
+
+test "a thread that's out of reach wouldn't be seen to move" {
+  point = at(500, F64(out_of_reach))
+  expect distance(point, pulled(point, at(500, 968))) < 0.5
+}
+
+test "the threads run to the end of a longer cloth" {
+  threads = strained_threads([at(300, 700)], 3000, Loop { seconds: 1 }).text()
+  expect threads.contains("40 1260L40 3000'") and threads.contains("M0 2958 1000 2958'")
 }

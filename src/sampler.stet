@@ -72,11 +72,12 @@ pub fn stitch(items: [Text], seed: Int) -> Text uses markup.any_html {
     hangings.push(hanging)
   }
 
+  height = linen.usual_height
   layers: List<Html> = [
-    linen.cloth(),
-    linen.pucker(path_of(load.heaviest(), frames, hangings), time),
-    linen.wooden_frame(),
-    scenery.border(edit taste),
+    linen.cloth(height),
+    linen.pucker(path_of(load.heaviest(), frames, hangings), height, time),
+    linen.wooden_frame(height),
+    scenery.border(height, edit taste),
     scenery.house(one_of([Floss.teal, :indigo, :madder, :plum], edit taste), edit taste),
     lettering.alphabet([:madder, :indigo, :pine]),
     lettering.motto(choose_motto(edit taste), one_of([Floss.madder, :indigo], edit taste)),
@@ -98,7 +99,7 @@ pub fn stitch(items: [Text], seed: Int) -> Text uses markup.any_html {
     person.on_torso("{person.hand(:left)}{person.hand(:right)}"),
   ]
   picture: Html = """
-    <svg xmlns='http://www.w3.org/2000/svg' viewBox='0 0 1000 1260' role='img' fill='none' stroke-width='2.3' stroke-linecap='round' stroke-linejoin='round'>
+    <svg xmlns='http://www.w3.org/2000/svg' viewBox='0 0 1000 {height}' role='img' fill='none' stroke-width='2.3' stroke-linecap='round' stroke-linejoin='round'>
     <title>The Other Pocket</title>
     <desc>An embroidered person looks for the key to their front door while carrying: {items.join(", ")}.</desc>
     <defs>{cross_stitch.definitions()}{produce.definitions(items)}</defs>

@@ -4,6 +4,7 @@ import random { Rng }
 import ./body
 import ./cross_stitch { centered, repeated, work }
 import ./geometry { at }
+import ./linen { Height }
 import ./stitches { Floss, block, french_knot, outline, oval, satin, symmetric }
 import ./svg
 
@@ -17,12 +18,12 @@ pub table Motif | chart: Str {
 }
 
 // Two motifs take turns all the way round, with a leaf between each pair.
-pub fn border(edit rng: Rng) -> Html {
+pub fn border(height: Height, edit rng: Rng) -> Html {
   motifs = rng.sample(Motif.all, 2)
-  corners = block(48, 48, 952, 1212)
-  var worked = outline(block(80, 80, 920, 1180), :madder, 2)
+  corners = block(48, 48, 952, F64(height - 48))
+  var worked = outline(block(80, 80, 920, F64(height - 80)), :madder, 2)
   for side, corner in corners {
-    steps = if side % 2 == 0 { 24 } else { 32 }
+    steps = if side % 2 == 0 { 24 } else { steps_down(height) }
     for step in 0..steps {
       chart = if step % 2 == 0 { motifs[step / 2 % 2].chart } else { ".g. gGg .g." }
       worked.add(centered(chart, corner.mix(corners[(side + 1) % 4], F64(step) / F64(steps)), 5))
@@ -31,6 +32,13 @@ pub fn border(edit rng: Rng) -> Html {
 
   worked.add(centered(repeated("r..G... ..G.G.. .G...G. G..p..G", 23), at(500, 172), 5))
   worked
+}
+
+// The pattern repeats every four steps, and has to come out even at the corners. A longer side gets
+// as many repeats as keep it closest to the usual eight's spacing.
+fn steps_down(height: Height) -> Int {
+  usual_side = linen.usual_height - 96
+  4 * ((8 * (height - 96) + usual_side / 2) / usual_side)
 }
 
 // The size of a cross in the house.
@@ -148,4 +156,10 @@ const cat = """
 test "every motif is nine crosses square" {
   rows = each(Motif.all).chart.words().list()
   expect rows.size == 9 and rows.all(row => row.size == 9)
+}
+
+test "the border's motifs keep their spacing on a cloth of any length" (extra: u16) {
+  height = linen.usual_height + Int(extra)
+  expect steps_down(height) % 4 == 0
+  expect 34.0 < F64(height - 96) / F64(steps_down(height)) < 39.0
 }
