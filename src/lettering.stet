@@ -1,9 +1,11 @@
-// Cross-stitches the motto and the alphabet.
+// Cross-stitches the alphabet, and lines of words.
 import markup
 import ./cross_stitch
 import ./geometry { at }
 import ./glyphs
 import ./stitches { Floss }
+import ./wording { Passage }
+import ./wrapping { Line }
 
 pub table Motto | first_line: Str    | second_line: Str {
   quicker       | "It Is Quicker"    | "This Way."
@@ -14,12 +16,69 @@ pub table Motto | first_line: Str    | second_line: Str {
   nearly        | "Home Sweet"       | "Very Nearly Home."
 }
 
-const motto_square = 8.0
+// Words keep to this much of the cloth's width, which is clear of the border.
+pub const left_edge = 92
+pub const full_width = 816
 
-pub fn motto(words: Motto, floss: Floss) -> Html {
-  first = cross_stitch.centered(chart_of(words.first_line), at(500, 1054), motto_square, floss)
-  second = cross_stitch.centered(chart_of(words.second_line), at(500, 1132), motto_square, floss)
-  "<g><title>{words.first_line} {words.second_line}</title>{first}{second}</g>"
+// `square` is the size of one cross.
+pub data Setting { square: Int, floss: Floss, left: Int = left_edge, width: Int = full_width }
+
+// Some stitches, and how far down the cloth they reach.
+pub data Worked { stitches: Html, bottom: Int }
+
+const motto_top = 1018
+const motto_square = 8
+
+pub fn motto(own: Passage?, chosen: Motto, floss: Floss) -> Worked {
+  setting = Setting { square: motto_square, floss }
+  if own is some(words) { return passage(words, setting, motto_top) }
+  words = wording.read("{chosen.first_line}|{chosen.second_line}") catch _ {
+    panic("every chosen motto can be stitched")
+  }
+
+  lines = work_lines(words.lines, setting, motto_top)
+  title = "{chosen.first_line} {chosen.second_line}"
+  Worked { stitches: "<g><title>{title}</title>{lines.stitches}</g>", bottom: lines.bottom }
+}
+
+// The unpainted rectangle takes the pointer, which would otherwise have to be right on a cross.
+pub fn passage(words: Passage, setting: Setting, top: Int) -> Worked {
+  lines = work_lines(words.lines, setting, top)
+  area: Html = """
+    <rect x='{setting.left}' y='{top}' width='{setting.width}' height='{lines.bottom - top}' pointer-events='all'/>
+    """
+  Worked {
+    stitches: "<g class='words'><title>{words.written}</title>{area}{lines.stitches}</g>",
+    bottom: lines.bottom,
+  }
+}
+
+// Each line has a little bare linen under it, which counts toward `bottom`.
+fn work_lines(written: [Line], setting: Setting, top: Int) -> Worked {
+  square = F64(setting.square)
+  var lines = List<Html>(), bottom = top
+  for words in written {
+    for line in wrapping.wrap(words, setting.width / setting.square) {
+      chart = chart_of(line)
+      left = F64(setting.left) + (F64(setting.width) - cross_stitch.size_of(chart).x * square) / 2.0
+      lines.push(cross_stitch.work(chart, at(left, F64(bottom)), square, setting.floss))
+      bottom += chart.words().count() * setting.square + setting.square * 3 / 4
+    }
+  }
+
+  Worked { stitches: Html.join(lines), bottom }
+}
+
+// The rows for accents are left out, as far down as they're bare.
+fn chart_of(line: Line) -> Text {
+  words = line.map(word => {
+    cross_stitch.beside(word.map(letter => letter.chart[..]), ".".repeat(wrapping.letter_gap))
+  })
+
+  chart = cross_stitch.beside(words.map(word => word[..]), ".".repeat(wrapping.word_gap))
+  rows = chart.words().list()
+  top = rows[..glyphs.accent_rows].find_where(row => row.has('#')) else glyphs.accent_rows
+  rows[top..].join(" ")
 }
 
 pub fn alphabet(flosses: [Floss]) -> Html {
@@ -31,21 +90,4 @@ pub fn alphabet(flosses: [Floss]) -> Html {
   }
 
   Html.join(letters)
-}
-
-// The rows for accents are left out, as far down as they're bare.
-fn chart_of(line: Str) -> Text {
-  letters = line.char_list().map(c => glyphs.letter_for(c) else panic("a letter has no chart"))
-  chart = cross_stitch.beside(letters.map(letter => letter.chart[..]), ".")
-  rows = chart.words().list()
-  top = rows[..glyphs.accent_rows].find_where(row => row.has('#')) else glyphs.accent_rows
-  rows[top..].join(" ")
-}
-
-test "every motto can be stitched, and fits inside the border" {
-  words = each(Motto.all)
-  chart = chart_of(each(words.first_line, words.second_line))
-  width = cross_stitch.size_of(chart).x
-  expect chart.words().all(row => F64(row.size) == width)
-  expect width * motto_square < 820.0
 }

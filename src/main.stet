@@ -1,24 +1,50 @@
-// other-pocket [LIST] [--seed N] [--out FILE]
+// other-pocket [LIST] [--seed N] [--motto TEXT] [--out FILE]
 import cli
 import io
-import ./sampler
+import system
+import ./sampler { Inscription }
 import ./shopping
+import ./wording { Passage }
 
 // Stitches a shopping list into an animated SVG sampler.
 data Options {
   list: cli.FileOrDash?,  // the shopping list, or standard input if there's none
   seed: Int = 1,          // choose another order of manoeuvres
+  motto: cli.AnyText?,    // stitch this in place of the chosen motto, with | between its lines
   out: cli.FileOrDash?,   // save the sampler here instead of printing it
 }
 
 Options is cli.Cli {
-  list as "LIST", seed as "-s --seed N", out as "-o --out FILE"
+  list as "LIST", seed as "-s --seed N", motto as "--motto TEXT", out as "-o --out FILE"
 }
 
 table Refusal | message: LogLine {
   not_utf8    | "the list isn't UTF-8 text"
   empty       | "there's nothing on the list"
   same_file   | "--out would overwrite the list"
+}
+
+type BadWords { option: Text, problem: wording.Problem }
+
+fn BadWords.message(self) -> Text {
+  match @problem {
+    :too_long => "{@option} has more than {wording.max_characters} characters"
+    :nothing_to_stitch => "{@option} has nothing to stitch"
+    // The codes tell apart characters that are invisible, or look like ones that can be stitched.
+    :unstitchable(character) => {
+      codes = character.char_list().map(c => "U+{Int(c).hex(4).upper_ascii()}")
+      "{@option} has a character that can't be stitched: {character} ({codes.join(" ")})"
+    }
+  }
+}
+
+fn read_words(option: Str, given: cli.AnyText?) -> Passage? {
+  written = try given
+  wording.read(written.text()) catch problem { fail BadWords { option, problem } }
+}
+
+fn read_inscription(options: Options) -> Inscription {
+  Inscription { motto: read_words("--motto", options.motto) }
 }
 
 // Refuses a list that --out would replace, whether it's named or redirected to standard input.
@@ -45,6 +71,10 @@ fn read_items(options: Options) -> List<Text> {
 
 fn main() -> u8 {
   options = cli.read<Options>("other-pocket") catch e { return cli.report(e) }
+  inscription = read_inscription(options) catch e {
+    return io.report(2, "other-pocket: {system.unquoted_line(e.message())}")
+  }
+
   items = read_items(options) catch e {
     return match e {
       Refusal(refusal) => io.report(2, "other-pocket: {refusal.message}")
@@ -52,7 +82,7 @@ fn main() -> u8 {
     }
   }
 
-  picture = sampler.stitch(items, options.seed)
+  picture = sampler.stitch(items, options.seed, inscription)
   io.save_or_print(options.out?.path(), add => add(picture)) catch e {
     return io.report(3, "other-pocket: the sampler wasn't written: {e}")
   }

@@ -43,3 +43,26 @@ test "the seed is 1 unless another is given" with scenarios {
     expect run_command("list --seed soon").exit_code == 2
   })
 }
+
+test "my own motto takes the place of the chosen one" with scenarios {
+  with_tool(() => {
+    picture = run_command("list --motto '-M&M|<3'").stdout
+    expect picture.contains("<title>-M&amp;M|&lt;3</title>")
+    expect picture.count("<title>") == run_command("list").stdout.count("<title>")
+  })
+}
+
+test "words that can't be stitched are refused, and nothing is written" with scenarios {
+  option = "--motto"
+  (words, reason) = each(
+    ("Mind The 豆", "has a character that can't be stitched: 豆 (U+8C46)"),
+    (" | ", "has nothing to stitch"),
+    ("", "has nothing to stitch"),
+    ("W".repeat(201)[..], "has more than 200 characters"),
+  )
+
+  with_tool(() => {
+    expect run_command("list -o saved {option} '{words}'") == refusal("{option} {reason}")
+    expect read_file("saved") is none
+  })
+}

@@ -17,6 +17,10 @@ import ./scenery
 import ./stitches { Floss }
 import ./svg { Loop }
 import ./swing
+import ./wording { Passage }
+
+// What the user asked to have stitched under the scene.
+pub data Inscription { motto: Passage? = none }
 
 // Each draws its own random numbers, so a new ornament doesn't change anyone's manoeuvres.
 type Choice = manoeuvres | decoration
@@ -52,8 +56,12 @@ fn path_of(burden: Burden, frames: [Frame], hangings: [swing.Hanging]) -> List<P
   }
 }
 
+// From the bottom of the lettering to the edge of the cloth, with the border in between.
+const foot = 86
+
 // Returns the SVG file's text.
-pub fn stitch(items: [Text], seed: Int) -> Text uses markup.any_html {
+pub fn stitch(items: [Text], seed: Int, inscription: Inscription = Inscription {}) -> Text
+    uses markup.any_html {
   var whim = chooser(items, seed, :manoeuvres), taste = chooser(items, seed, :decoration)
   load = packing.pack(items)
   frames = choreography.perform(routine.plan(load.bags.size, edit whim))
@@ -72,15 +80,22 @@ pub fn stitch(items: [Text], seed: Int) -> Text uses markup.any_html {
     hangings.push(hanging)
   }
 
-  height = linen.usual_height
+  // A motto is chosen even if it isn't used, so that the same thread is chosen after it.
+  motifs = scenery.choose_motifs(edit taste)
+  house = scenery.house(one_of([Floss.teal, :indigo, :madder, :plum], edit taste), edit taste)
+  chosen = choose_motto(edit taste)
+  floss = one_of([Floss.madder, :indigo], edit taste)
+
+  words = lettering.motto(inscription.motto, chosen, floss)
+  height = max(words.bottom + foot, linen.usual_height)
   layers: List<Html> = [
     linen.cloth(height),
     linen.pucker(path_of(load.heaviest(), frames, hangings), height, time),
     linen.wooden_frame(height),
-    scenery.border(height, edit taste),
-    scenery.house(one_of([Floss.teal, :indigo, :madder, :plum], edit taste), edit taste),
+    scenery.border(motifs, height),
+    house,
     lettering.alphabet([:madder, :indigo, :pine]),
-    lettering.motto(choose_motto(edit taste), one_of([Floss.madder, :indigo], edit taste)),
+    words.stitches,
     person.leg(:right),
     person.leg(:left),
     person.on_torso(Html.join([
@@ -98,8 +113,11 @@ pub fn stitch(items: [Text], seed: Int) -> Text uses markup.any_html {
     Html.join(hangings.map(hanging => bags.handle(hanging, time))),
     person.on_torso("{person.hand(:left)}{person.hand(:right)}"),
   ]
+
+  // With no size, a browser fits the picture to its window. A longer one has to scroll instead.
+  size = if height > linen.usual_height { some((1000, height)) } else { none }
   picture: Html = """
-    <svg xmlns='http://www.w3.org/2000/svg' viewBox='0 0 1000 {height}' role='img' fill='none' stroke-width='2.3' stroke-linecap='round' stroke-linejoin='round'>
+    <svg xmlns='http://www.w3.org/2000/svg' width='{size?.0}' height='{size?.1}' viewBox='0 0 1000 {height}' role='img' fill='none' stroke-width='2.3' stroke-linecap='round' stroke-linejoin='round'>
     <title>The Other Pocket</title>
     <desc>An embroidered person looks for the key to their front door while carrying: {items.join(", ")}.</desc>
     <defs>{cross_stitch.definitions()}{produce.definitions(items)}</defs>

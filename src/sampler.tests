@@ -47,3 +47,12 @@ test "a sampler with no words of my own is the same as ever, to the byte" {
 
   expect fnv.hash_64(stitch(groceries, seed)) == hash
 }
+
+fn root_of(motto: Str) -> Text {
+  stitch(groceries, 1, Inscription { motto: wording.read(motto) }).lines()[0]
+}
+
+test "the cloth grows only as far as the words need, and then has a size of its own" {
+  expect root_of(each("One", "One|Two")) == stitch(groceries, 1).lines()[0]
+  expect root_of("One|Two|Three").contains("width='1000' height='1338' viewBox='0 0 1000 1338'")
+}

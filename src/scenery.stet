@@ -17,9 +17,10 @@ pub table Motif | chart: Str {
   heart         | "......... .rr...rr. rprr.rrrr rprrrrrrr rrrrrrrrr .rrrrrrr. ..rrrrr.. ...rrr... ....r...."
 }
 
+pub fn choose_motifs(edit rng: Rng) -> List<Motif> { rng.sample(Motif.all, 2) }
+
 // Two motifs take turns all the way round, with a leaf between each pair.
-pub fn border(height: Height, edit rng: Rng) -> Html {
-  motifs = rng.sample(Motif.all, 2)
+pub fn border(motifs: [Motif], height: Height) -> Html {
   corners = block(48, 48, 952, F64(height - 48))
   var worked = outline(block(80, 80, 920, F64(height - 80)), :madder, 2)
   for side, corner in corners {
