@@ -26,6 +26,12 @@ pub data Setting { square: Int, floss: Floss, left: Int = left_edge, width: Int 
 // Some stitches, and how far down the cloth they reach.
 pub data Worked { stitches: Html, bottom: Int }
 
+// Takes in something that was worked lower down.
+pub fn Worked.add(edit self, lower: Worked) {
+  @stitches.add(lower.stitches)
+  @bottom = lower.bottom
+}
+
 const motto_top = 1018
 const motto_square = 8
 
@@ -39,6 +45,10 @@ pub fn motto(own: Passage?, chosen: Motto, floss: Floss) -> Worked {
   lines = work_lines(words.lines, setting, motto_top)
   title = "{chosen.first_line} {chosen.second_line}"
   Worked { stitches: "<g><title>{title}</title>{lines.stitches}</g>", bottom: lines.bottom }
+}
+
+pub fn signature(words: Passage, floss: Floss, top: Int) -> Worked {
+  passage(words, Setting { square: 5, floss }, top)
 }
 
 // The unpainted rectangle takes the pointer, which would otherwise have to be right on a cross.

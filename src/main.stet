@@ -1,4 +1,4 @@
-// other-pocket [LIST] [--seed N] [--motto TEXT] [--out FILE]
+// other-pocket [LIST] [--seed N] [--motto TEXT] [--signed TEXT] [--out FILE]
 import cli
 import io
 import system
@@ -11,11 +11,16 @@ data Options {
   list: cli.FileOrDash?,  // the shopping list, or standard input if there's none
   seed: Int = 1,          // choose another order of manoeuvres
   motto: cli.AnyText?,    // stitch this in place of the chosen motto, with | between its lines
+  signed: cli.AnyText?,   // stitch this last of all, in smaller crosses
   out: cli.FileOrDash?,   // save the sampler here instead of printing it
 }
 
 Options is cli.Cli {
-  list as "LIST", seed as "-s --seed N", motto as "--motto TEXT", out as "-o --out FILE"
+  list as "LIST",
+  seed as "-s --seed N",
+  motto as "--motto TEXT",
+  signed as "--signed TEXT",
+  out as "-o --out FILE"
 }
 
 table Refusal | message: LogLine {
@@ -44,7 +49,10 @@ fn read_words(option: Str, given: cli.AnyText?) -> Passage? {
 }
 
 fn read_inscription(options: Options) -> Inscription {
-  Inscription { motto: read_words("--motto", options.motto) }
+  Inscription {
+    motto: read_words("--motto", options.motto),
+    signature: read_words("--signed", options.signed),
+  }
 }
 
 // Refuses a list that --out would replace, whether it's named or redirected to standard input.

@@ -52,8 +52,15 @@ test "my own motto takes the place of the chosen one" with scenarios {
   })
 }
 
+test "a signature comes after the motto" with scenarios {
+  with_tool(() => {
+    picture = run_command("list --signed 'Ann, 2027' --motto Home").stdout
+    expect (try picture.find_bytes("<title>Home<")) < (try picture.find_bytes("<title>Ann, 2027<"))
+  })
+}
+
 test "words that can't be stitched are refused, and nothing is written" with scenarios {
-  option = "--motto"
+  option = each("--motto", "--signed")
   (words, reason) = each(
     ("Mind The 豆", "has a character that can't be stitched: 豆 (U+8C46)"),
     (" | ", "has nothing to stitch"),

@@ -20,7 +20,7 @@ import ./swing
 import ./wording { Passage }
 
 // What the user asked to have stitched under the scene.
-pub data Inscription { motto: Passage? = none }
+pub data Inscription { motto: Passage? = none, signature: Passage? = none }
 
 // Each draws its own random numbers, so a new ornament doesn't change anyone's manoeuvres.
 type Choice = manoeuvres | decoration
@@ -56,6 +56,9 @@ fn path_of(burden: Burden, frames: [Frame], hangings: [swing.Hanging]) -> List<P
   }
 }
 
+// The bare linen between one part of the inscription and the next.
+const part_gap = 24
+
 // From the bottom of the lettering to the edge of the cloth, with the border in between.
 const foot = 86
 
@@ -86,7 +89,11 @@ pub fn stitch(items: [Text], seed: Int, inscription: Inscription = Inscription {
   chosen = choose_motto(edit taste)
   floss = one_of([Floss.madder, :indigo], edit taste)
 
-  words = lettering.motto(inscription.motto, chosen, floss)
+  var words = lettering.motto(inscription.motto, chosen, floss)
+  if inscription.signature is some(signature) {
+    words.add(lettering.signature(signature, floss, words.bottom + part_gap))
+  }
+
   height = max(words.bottom + foot, linen.usual_height)
   layers: List<Html> = [
     linen.cloth(height),
