@@ -34,7 +34,7 @@ pub fn pack(items: [Text]) -> Load {
 }
 
 spec fn times_in(items: [Text], name: Text) -> Int { items.count(item => item == name) }
-spec fn unpacked(bags: [List<Text>]) -> [Text] { bags.flat_map(bag => bag) }
+pub spec fn unpacked(bags: [List<Text>]) -> [Text] { bags.flat_map(bag => bag) }
 
 fn bag_count(items: Size) -> BagCount { max(min(items, 5), items.ceil_div(2)).clamp(2, max_bags) }
 
@@ -56,7 +56,7 @@ fn share_out(items: [Text]) -> List<List<Text>> {
 }
 
 // What a bag weighs, with everything that's in it, or what the melon does.
-spec fn Load.weight_of(self, burden: Burden) -> F64 {
+pub spec fn Load.weight_of(self, burden: Burden) -> F64 {
   match burden {
     :bag(bag) => if bag < @bags.size {
       @bags[bag].sum(item => groceries.grams_of(item))
@@ -75,6 +75,10 @@ pub fn Load.bag_grams(self) -> List<F64> {
   @bags.map(bag => bag.sum(item => groceries.grams_of(item)))
 }
 
+pub fn Load.melon_grams(self) -> F64 {
+  @listed_melon.map(melon => groceries.grams_of(melon)) else impulse_melon_grams
+}
+
 pub fn Load.heaviest(self) -> Burden {
   // Nothing that's carried outweighs it.
   claim every bag in 0..@bags.size { @weight_of(:bag(bag)) <= @weight_of(result) }
@@ -88,7 +92,7 @@ pub fn Load.heaviest(self) -> Burden {
   }
 
   var heaviest = Burden.melon
-  var most = @listed_melon.map(melon => groceries.grams_of(melon)) else impulse_melon_grams
+  var most = @melon_grams()
   for bag, grams in @bag_grams() {
     invariant identical(most, @weight_of(heaviest))
 
