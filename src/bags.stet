@@ -36,12 +36,23 @@ pub fn choose_styles(edit rng: Rng) -> List<Style> {
 
 pub fn bag(items: [Text], hanging: Hanging, style: Style, time: Loop) -> Html {
   size = hanging.size
+  contents = svg.placed(produce.heap(items, size.width), at(0, size.handle))
+  hung("<g class='bag'>{contents}{empty_bag(size, style)}</g>", hanging, time)
+}
+
+fn empty_bag(size: BagSize, style: Style) -> Html {
   half = 0.47 * size.width
   cloth = satin(size.shape(), 90, style.cloth)
   hem = satin(block(-half, size.handle - 1.0, half, size.handle + 8.0), 55, style.trim)
   badge = svg.placed(ornament(style, size), at(0, size.handle + 0.56 * size.height))
-  contents = svg.placed(produce.heap(items, size.width), at(0, size.handle))
-  hung("<g class='bag'>{contents}{cloth}{hem}{badge}</g>", hanging, time)
+  "{cloth}{hem}{badge}"
+}
+
+// The bag in small, with a short handle. It hangs from the origin, and is `height` long.
+pub fn likeness(full_size: BagSize, style: Style, height: F64) -> Html {
+  size = BagSize { ..full_size, handle: 0.3 * full_size.height }
+  scale = height / (size.handle + size.height)
+  svg.placed("{empty_bag(size, style)}{knotted_thread(size)}", at(0, 0), scale: scale)
 }
 
 // The same bags again, each to go in front of the others while it's handed over. Otherwise a bag
@@ -77,13 +88,16 @@ fn ornament(style: Style, size: BagSize) -> Html {
   }
 }
 
-// One thread, pulled dead straight from the bag's corners to the hook.
 pub fn handle(hanging: Hanging, time: Loop) -> Html {
-  size = hanging.size
+  hung("<g class='handle'>{knotted_thread(hanging.size)}</g>", hanging, time)
+}
+
+// One thread, pulled dead straight from the bag's corners to the hook.
+fn knotted_thread(size: BagSize) -> Html {
   corner = at(0.42 * size.width, size.handle + 3.0)
   thread = taut_thread([at(-corner.x, corner.y), at(0, 0), corner])
   knots = [-corner.x, corner.x].map(x => french_knot(x, corner.y, :charcoal, 2))
-  hung("<g class='handle'>{thread}{knots}</g>", hanging, time)
+  "{thread}{knots}"
 }
 
 fn hung(content: Html, hanging: Hanging, time: Loop) -> Html {

@@ -20,6 +20,9 @@ pub fn letter_for(c: Char) -> Letter? {
   accented(base, mark)
 }
 
+// Stands for a character that has no chart.
+pub fn lozenge() -> Letter { letter_of("..... ..#.. .###. ##### .###. ..#.. .....") }
+
 table plain(c: Char) -> Char {
   '\u{2018}'..='\u{201b}' => '\''
   '\u{201c}'..='\u{201f}' => '"'
@@ -140,8 +143,8 @@ pub table chart_for(c: Char) -> Str? {
   '%'  => "##..# ##..# ...#. ..#.. .#... #..## #..##"
   '&'  => ".##.. #..#. #.#.. .#... #.#.# #..#. .##.#"
   '\'' => "# # . . . . ."
-  '('  => "..# .#. #.. #.. #.. .#. ..#"
-  ')'  => "#.. .#. ..# ..# ..# .#. #.."
+  '('  => ".# #. #. #. #. #. .#"
+  ')'  => "#. .# .# .# .# .# #."
   '*'  => "..#.. #.#.# .###. #.#.# ..#.. ..... ....."
   '+'  => "..... ..#.. ..#.. ##### ..#.. ..#.. ....."
   ','  => ".. .. .. .. .. .. .# .# #."

@@ -4,6 +4,7 @@ const repertoire = """
 
 fn letters() -> List<Letter> {
   repertoire.char_list().map(c => letter_for(c) else panic("there's no letter for {c}"))
+    + [lozenge()]
 }
 
 // Its rows from the first cross to the last, so that two aren't told apart by their height alone.
@@ -14,8 +15,8 @@ fn Letter.shape(self) -> Text {
   rows[first..=last].join(" ")
 }
 
-test "ASCII, the seven signs and the letters of Latin-1 all look different" {
-  expect Set.of(letters().map(letter => letter.shape())).size == 95 + 7 + 62
+test "ASCII, the seven signs, the letters of Latin-1 and the lozenge all look different" {
+  expect Set.of(letters().map(letter => letter.shape())).size == 95 + 7 + 62 + 1
 }
 
 test "every chart is a rectangle of one height, and only the space has a bare side" {

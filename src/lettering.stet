@@ -20,8 +20,20 @@ pub table Motto | first_line: Str    | second_line: Str {
 pub const left_edge = 92
 pub const full_width = 816
 
+// In a hanging layout, lines start at the left, and those that were wrapped are indented.
+pub type Layout = centered | hanging
+
+// In crosses.
+const indent = 7
+
 // `square` is the size of one cross.
-pub data Setting { square: Int, floss: Floss, left: Int = left_edge, width: Int = full_width }
+pub data Setting {
+  square: Int,
+  floss: Floss,
+  left: Int = left_edge,
+  width: Int = full_width,
+  layout: Layout = :centered,
+}
 
 // Some stitches, and how far down the cloth they reach.
 pub data Worked { stitches: Html, bottom: Int }
@@ -66,13 +78,20 @@ pub fn passage(words: Passage, setting: Setting, top: Int) -> Worked {
 // Each line has a little bare linen under it, which counts toward `bottom`.
 fn work_lines(written: [Line], setting: Setting, top: Int) -> Worked {
   square = F64(setting.square)
+
+  // A first line is no wider than an indented one, so whether a word fits doesn't depend on which.
+  room = setting.width / setting.square - if setting.layout == :hanging { indent } else { 0 }
   var lines = List<Html>(), bottom = top
   for words in written {
-    for line in wrapping.wrap(words, setting.width / setting.square) {
+    for index, line in wrapping.wrap(words, room) {
       chart = chart_of(line)
-      left = F64(setting.left) + (F64(setting.width) - cross_stitch.size_of(chart).x * square) / 2.0
+      left = F64(setting.left) + match setting.layout {
+        :centered => (F64(setting.width) - cross_stitch.size_of(chart).x * square) / 2.0
+        :hanging => if index > 0 { F64(indent) * square } else { 0.0 }
+      }
+
       lines.push(cross_stitch.work(chart, at(left, F64(bottom)), square, setting.floss))
-      bottom += chart.words().count() * setting.square + setting.square * 3 / 4
+      bottom += chart.words().count() * setting.square + min(setting.square, 6)
     }
   }
 

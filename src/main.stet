@@ -1,7 +1,8 @@
-// other-pocket [LIST] [--seed N] [--motto TEXT] [--signed TEXT] [--out FILE]
+// other-pocket [LIST] [--seed N] [--motto TEXT] [--inventory] [--signed TEXT] [--out FILE]
 import cli
 import io
 import system
+import ./inventory
 import ./sampler { Inscription }
 import ./shopping
 import ./wording { Passage }
@@ -11,6 +12,7 @@ data Options {
   list: cli.FileOrDash?,  // the shopping list, or standard input if there's none
   seed: Int = 1,          // choose another order of manoeuvres
   motto: cli.AnyText?,    // stitch this in place of the chosen motto, with | between its lines
+  inventory: Bool,        // stitch the list under the motto
   signed: cli.AnyText?,   // stitch this last of all, in smaller crosses
   out: cli.FileOrDash?,   // save the sampler here instead of printing it
 }
@@ -27,6 +29,8 @@ table Refusal | message: LogLine {
   not_utf8    | "the list isn't UTF-8 text"
   empty       | "there's nothing on the list"
   same_file   | "--out would overwrite the list"
+  many_things | "--inventory can't stitch more than 200 things"
+  long_thing  | "--inventory can't stitch a thing of more than 200 characters"
 }
 
 type BadWords { option: Text, problem: wording.Problem }
@@ -51,6 +55,7 @@ fn read_words(option: Str, given: cli.AnyText?) -> Passage? {
 fn read_inscription(options: Options) -> Inscription {
   Inscription {
     motto: read_words("--motto", options.motto),
+    has_inventory: options.inventory,
     signature: read_words("--signed", options.signed),
   }
 }
@@ -74,6 +79,11 @@ fn read_items(options: Options) -> List<Text> {
   bytes = read_list(options.list?.path(), options.out?.path())
   items = shopping.parse(bytes.utf8() else fail Refusal.not_utf8)
   if items.is_empty() { fail Refusal.empty }
+  if options.inventory {
+    if items.size > inventory.max_things { fail Refusal.many_things }
+    if items.any(item => wording.is_too_long(item)) { fail Refusal.long_thing }
+  }
+
   items
 }
 

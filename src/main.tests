@@ -73,3 +73,24 @@ test "words that can't be stitched are refused, and nothing is written" with sce
     expect read_file("saved") is none
   })
 }
+
+test "an inventory names each thing a second time" with scenarios {
+  with_tool(() => {
+    expect run_command("list --inventory").stdout.count("<title>eggs<") == 2
+  })
+}
+
+test "too many things, or too long a thing, are refused only for an inventory" with scenarios {
+  (most, too_much, reason) = each(
+    ("leeks\n".repeat(200), "leeks\n".repeat(201), "more than 200 things"),
+    ("é".repeat(200), "é".repeat(201), "a thing of more than 200 characters"),
+  )
+
+  with_tool(() => {
+    expect run_command("--inventory -o saved", input: too_much)
+      == refusal("--inventory can't stitch {reason}")
+    expect read_file("saved") is none
+    expect run_command("--motto Home --signed Ann", input: too_much).exit_code == 0
+    expect run_command("--inventory", input: most).exit_code == 0
+  })
+}

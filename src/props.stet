@@ -53,6 +53,18 @@ fn as_key_moves(content: Html, frames: [Frame], time: Loop) -> Html {
 }
 
 pub fn melon(name: Str, frames: [Frame], time: Loop) -> Html {
+  turn_per_bone = (body.arm_bone / body.melon_radius).to_degrees()
+  turns = frames.map(frame => -25.0 - turn_per_bone * frame.pose.melon_roll)
+  rolling = time.turning("<g id='melon'><title>{name}</title>{striped_rind()}</g>", turns)
+  time.moving(rolling, frames.map(frame => frame.pose.melon()))
+}
+
+// The melon in small. Its top is at the origin, and it's `height` across.
+pub fn melon_likeness(height: F64) -> Html {
+  svg.placed(striped_rind(), at(0, height / 2.0), -25, height / 2.0 / body.melon_radius)
+}
+
+fn striped_rind() -> Html {
   radius = body.melon_radius
   var rind = satin(oval(0, 0, radius, radius), 90, :leaf)
   for (share, floss) in [
@@ -64,8 +76,5 @@ pub fn melon(name: Str, frames: [Frame], time: Loop) -> Html {
     rind.add(satin(oval(0, 0, share * radius, radius), if floss == :pine { 20 } else { 90 }, floss))
   }
 
-  turn_per_bone = (body.arm_bone / radius).to_degrees()
-  turns = frames.map(frame => -25.0 - turn_per_bone * frame.pose.melon_roll)
-  rolling = time.turning("<g id='melon'><title>{name}</title>{rind}</g>", turns)
-  time.moving(rolling, frames.map(frame => frame.pose.melon()))
+  rind
 }

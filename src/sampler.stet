@@ -7,8 +7,10 @@ import ./choreography { Frame }
 import ./cross_stitch
 import ./figure { Figure, Outfit }
 import ./geometry { Point, at }
+import ./inventory
 import ./lettering { Motto }
 import ./linen
+import ./listing
 import ./packing { Burden }
 import ./produce
 import ./props
@@ -20,7 +22,11 @@ import ./swing
 import ./wording { Passage }
 
 // What the user asked to have stitched under the scene.
-pub data Inscription { motto: Passage? = none, signature: Passage? = none }
+pub data Inscription {
+  motto: Passage? = none,
+  has_inventory: Bool = false,
+  signature: Passage? = none,
+}
 
 // Each draws its own random numbers, so a new ornament doesn't change anyone's manoeuvres.
 type Choice = manoeuvres | decoration
@@ -90,6 +96,10 @@ pub fn stitch(items: [Text], seed: Int, inscription: Inscription = Inscription {
   floss = one_of([Floss.madder, :indigo], edit taste)
 
   var words = lettering.motto(inscription.motto, chosen, floss)
+  if inscription.has_inventory {
+    words.add(listing.listing(inventory.groups_of(load), styles, floss, words.bottom + part_gap))
+  }
+
   if inscription.signature is some(signature) {
     words.add(lettering.signature(signature, floss, words.bottom + part_gap))
   }

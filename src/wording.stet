@@ -23,6 +23,15 @@ pub fn read(written: Str) -> Passage {
   Passage { written, lines }
 }
 
+// Spells a thing on the list. A bar is just a bar there, and nothing is refused.
+pub fn name(written: Str) -> Passage {
+  words = unicode.words(written).map(word => {
+    unicode.graphemes(word).map(character => letter_for(character) else glyphs.lozenge())
+  })
+
+  Passage { written, lines: [words] }
+}
+
 // Here a character is what a reader sees as one, such as a letter with its accent.
 pub fn is_too_long(written: Str) -> Bool { unicode.grapheme_count(written) > max_characters }
 

@@ -31,3 +31,11 @@ test "the limit is 200 characters as typed, whatever their bytes" {
   expect read(character.repeat(200)).lines[0][0].size == 200
   expect read(character.repeat(200) + each("W", " ", "|")) fails :too_long
 }
+
+test "in a thing, each character that can't be stitched is one lozenge" {
+  lozenge = glyphs.lozenge()
+  expect name("豆腐 300 g").lines == [[[lozenge, lozenge]] + read("300 g").lines[0]]
+  expect name(each("÷", "ő", "\u{1}", "🇬🇧", "\u{2764}\u{fe0f}")).lines == [[[lozenge]]]
+}
+
+test "a bar in a thing is stitched" { expect name("a|b").lines[0][0][1] == glyphs.letter_for('|') }
