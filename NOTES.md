@@ -75,6 +75,7 @@
 - A line break in a motto or signature is white space. Only `|` starts a line.
 - Curly quotes are U+2018 to U+201F, and long dashes are U+2012 to U+2015. `÷` isn't a letter, so it
   can't be stitched.
+- An invisible joiner or variation selector after a letter is passed over.
 - Pointing at a motto or signature shows all of it as it was typed, with any `|` and spare spaces.
 - A thing's 200 characters are counted in its name, without its bullet or spare spaces.
 - A line with accents that rise above the capitals is set lower, to make room for them.

@@ -41,8 +41,10 @@ fn spelled(word: Str) -> Word {
   })
 }
 
-// Some keyboards type an accent apart from its letter.
+// Some keyboards type an accent apart from its letter. Pasted text may have an invisible joiner
+// after a letter, which counts as part of it, and mustn't turn it into a lozenge.
 fn letter_for(character: Str) -> Letter? {
-  [c] = unicode.nfc(character).char_list() else return none
+  visible = unicode.nfc(character).char_list().filter(c => not unicode.is_default_ignorable(c))
+  [c] = visible else return none
   glyphs.letter_for(c)
 }

@@ -39,3 +39,7 @@ test "in a thing, each character that can't be stitched is one lozenge" {
 }
 
 test "a bar in a thing is stitched" { expect name("a|b").lines[0][0][1] == glyphs.letter_for('|') }
+
+test "a letter isn't lost to an invisible mark after it" {
+  expect name("milk{each("\u{200c}", "\u{200d}", "\u{fe0f}")}").lines == name("milk").lines
+}
