@@ -137,7 +137,7 @@ pub table chart_for(c: Char) -> Str? {
   '9'  => ".##. #..# #..# .### ...# ...# .##."
   ' '  => ".. .. .. .. .. .. .."
   '!'  => "# # # # # . #"
-  '"'  => "#.# #.# ... ... ... ... ..."
+  '"'  => "#..# #..# .... .... .... .... ...."
   '#'  => ".#.#. .#.#. ##### .#.#. ##### .#.#. .#.#."
   '$'  => "..#.. .#### #.#.. .###. ..#.# ####. ..#.."
   '%'  => "##..# ##..# ...#. ..#.. .#... #..## #..##"

@@ -25,3 +25,7 @@ test "my own motto is stitched just as the same one would be if it were chosen" 
   expect own.stitches.text().ends_with(try chosen.stitches.text().cut_text("</title>").1)
   expect own.bottom == chosen.bottom
 }
+
+test "a double quote doesn't look like two single ones" {
+  expect chart_of(wording.read("\"").lines[0]) != chart_of(wording.read("''").lines[0])
+}

@@ -32,8 +32,8 @@ def limb_line(path):
 
 
 class Picture:
-    def __init__(self, items, seed):
-        command = [os.environ["PROGRAM"], "--seed", str(seed)]
+    def __init__(self, items, seed, *options):
+        command = [os.environ["PROGRAM"], "--seed", str(seed), *options]
         self.root = ET.fromstring(subprocess.check_output(command, input="\n".join(items).encode()))
         self.parent = {child: parent for parent in self.root.iter() for child in parent}
         self.animations = self.root.findall(".//*[@values]")
