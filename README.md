@@ -7,6 +7,7 @@ door rearranges every bag to reach a key that is always in the other pocket.
     echo "milk, 6 eggs, leeks, 5 kg potatoes, wine, a melon, quince paste" > list.txt
     tmp/main list.txt --out sampler.svg
     tmp/main --seed 7 < list.txt > another.svg
+    tmp/main list.txt --motto "Home Is Where|The Key Is." --inventory --signed "Ann, 2027" -o gift.svg
 
 Open the result in a web browser. A loop lasts about a minute, and the file is about a megabyte, with
 no scripts or fonts. A viewer that can't animate shows the opening pose.
@@ -17,6 +18,21 @@ no scripts or fonts. A viewer that can't animate shows the opening pose.
 - Unfamiliar groceries come as parcels. Point at anything in a bag to see its name.
 - The list and `--seed` (1 by default) choose the manoeuvres, the colours, the border and the motto.
 - It exits with 2 for a list or an option that it can't use, and 3 if it can't write the sampler.
+
+## Your own words
+- `--motto TEXT` takes the place of the chosen motto.
+- `--inventory` stitches the list under the motto, in two columns. Each bag's things are headed by
+  its likeness and its weight, and the one that the linen puckers toward is marked `Heaviest`.
+- `--signed TEXT` stitches a signature last of all, in smaller crosses.
+
+In a motto or signature, `|` starts a new line. Long lines wrap, and the cloth grows downward to hold
+them, so a longer sampler scrolls in a browser. Point at any of your words to see them as you wrote
+them. These options change nothing in the scene.
+
+The lettering has printable ASCII, `£ € ¢ × ½ ¼ ¾`, and the Latin-1 letters from `À` to `ÿ`. Curly
+quotes and long dashes are stitched as plain ones. Any other character is a lozenge in the inventory,
+and is refused in a motto or signature. A motto or signature needs something to stitch, and may have
+up to 200 characters. An inventory takes up to 200 things, of up to 200 characters each.
 
 ## Amounts
 - The units are `mg`, `g`, `gr`, `kg`, `oz`, `lb`, `ml`, `cl`, `l`, `fl oz`, `pt` and `gal`, and most
@@ -78,6 +94,12 @@ These hold for every list and seed, unless the program stops with a panic.
   it began. Planning can't go round for ever.
 - **Free hands.** The passes made so far have emptied the left hand when its pocket is
   searched, the right hand when the key is drawn, and that hand and elbow when the melon slips.
+- **The inventory's groups.** Each bag that holds anything has a group, in order, with just that
+  bag's things and weight, and the melon's is last. Exactly one is marked, and it's the heaviest.
+  How a weight is rounded and written is only tested.
+- **Wrapping.** Breaking words into lines keeps every letter, in order, and splits no word that fits
+  on a line of its own. No line is wider than the room it's given, counted in crosses. Turning text
+  into letters, and placing the lines on the cloth, are only tested.
 
 The proofs stop there. None is about a pose, a position on the cloth or the SVG, or about how one
 of these steps is joined to the next in `main` and `sampler`.
@@ -87,6 +109,7 @@ That nothing panics, that the list is never saved over, that bullets and spare s
 removed, that the loose thing is a melon, how an entry is weighed, that a price doesn't change a
 weight, that freeing the left hand uses an elbow, the knee, the neck and the teeth, that different
 lists and seeds give different orders (two may match by chance), that every act and scene is played,
+what's refused, that a sampler without the three options hasn't changed by a byte (for six seeds),
 and everything about how the plan is acted out and drawn.
 
 Drawn seeds check these on the frames:
@@ -96,7 +119,7 @@ Drawn seeds check these on the frames:
 - The pocket, the key and the melon come in the right order. The melon never leaves the arm, and no
   bag is in its way.
 
-Five scripts in test/ play the built program's SVG, for fixed lists and seeds. They use a small
+Six scripts in test/ play the built program's SVG, for fixed lists and seeds. They use a small
 player of their own, and not a browser.
 - picture.py: everything on the list is in the picture, every bag is held up and off the ground, the
   face never changes, the pucker follows the heaviest, and the loop closes without a jump.
@@ -109,8 +132,12 @@ player of their own, and not a browser.
 - seen.py: in lists of up to 100, a tenth of each thing also shows past the other bags and the
   person, for about a second of the loop or more. It may be hidden at other times.
 - pointing.py: a bag that comes in front can be pointed at, and what has faded out can't.
+- words.py: the motto, the inventory and the signature read back from their crosses, up to the
+  largest that's allowed. They're inside the border and overlap nothing, each thing is under the
+  likeness of its own bag, and the scene is the same as without them.
 
 ## The code
 `shopping`, `groceries` and `packing` turn the list into bags. `routine` plans the manoeuvres, and
-`body`, `choreography` and `swing` turn the plan into movement. `sampler` layers the picture, whose
+`body`, `choreography` and `swing` turn the plan into movement. `glyphs`, `wording` and `wrapping`
+turn text into lines of letters, and `inventory` groups the list. `sampler` layers the picture, whose
 parts the other modules stitch.
