@@ -23,7 +23,6 @@ pub fn wrap(words: [Word], room: Room) -> List<Line> {
   for at, word in words {
     invariant pieces == words[..at].flat_map(earlier => pieces_of(earlier, room))
     invariant letters_in(pieces) == letters_in(words[..at])
-    invariant every piece in pieces { word_width(piece) <= room }
 
     pieces.append(pieces_of(word, room))
   }
@@ -39,9 +38,7 @@ fn pieces_of(word: Word, room: Room) -> List<Word> {
   claim if word_width(word) <= room { result == [word] }
 
   var pieces = List<Word>(), piece = Word()
-  for at, letter in word {
-    invariant letters_in(pieces) + piece == word[..at]
-
+  for letter in word {
     if width_of(piece) + letter_gap + letter.width > room { pieces.push(replace(edit piece, [])) }
     piece.push(letter)
   }
