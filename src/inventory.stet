@@ -15,6 +15,10 @@ pub fn groups_of(load: Load) -> List<Group> {
   // Each group has just what its own bag holds, and that bag's weight.
   claim every group in result { is_true_of(group, load) }
 
+  // No bag has two groups, even where two hold the same things, and the melon's is last.
+  claim every at in 1..result.size { comes_before(result[at - 1].burden, result[at].burden) }
+  claim result.last()?.burden == :melon
+
   // One group is marked, and it's the one that the linen puckers toward.
   claim result.count(group => group.is_heaviest) == 1
   claim every group in result { group.is_heaviest == (group.burden == load.heaviest()) }
@@ -23,6 +27,7 @@ pub fn groups_of(load: Load) -> List<Group> {
   var groups = List<Group>()
   for bag, grams in load.bag_grams() {
     invariant things_in(groups) == packing.unpacked(load.bags[..bag])
+    invariant every group in groups { group.burden is :bag(earlier) and earlier < bag }
     invariant groups.count(group => group.is_heaviest)
       == if heaviest is :bag(chosen) and chosen < bag { 1 } else { 0 }
 
@@ -43,6 +48,10 @@ pub fn groups_of(load: Load) -> List<Group> {
 
 spec fn things_in(groups: [Group]) -> [Text] { groups.flat_map(group => group.things) }
 spec fn melon_name(load: Load) -> Text { load.listed_melon else "Melon (On Impulse)" }
+
+spec fn comes_before(first: Burden, second: Burden) -> Bool {
+  first is :bag(earlier) and if second is :bag(later) { earlier < later } else { true }
+}
 
 spec fn is_true_of(group: Group, load: Load) -> Bool {
   identical(group.grams, load.weight_of(group.burden)) and match group.burden {
