@@ -1,10 +1,11 @@
 # Notes
 
 ## Open questions
-- **What is one character?** It's what a reader sees as one, for the limits of 200 and for lozenges.
-  So an `e` with a combining accent is `é`, and an emoji that's made of several is one lozenge. The
-  alternative is to count code points.
-- **Is 999.5 g "under a kilo"?** It is, so it's stitched as `1000 g`, and not as `1.0 kg`.
+- **Is a bag of more than 5 kg "everyday shopping"?** It's taken not to be, so a handle stops
+  stretching at 5 kg, and every heavier bag's drop is 50 longer than an empty one's. At 10 a kilo, a
+  bag of 8 kg on the knee could touch the ground (rule 2). No lighter bag may have a longer handle
+  than the biggest (rule 14), and with 50 that one clears the ground by only 11. To stretch further,
+  the person would have to hold the bags higher, or the limit would have to vary between samplers.
 
 ## What must always hold
 1. Everything on my list is carried, from the first moment to the last.
@@ -27,7 +28,10 @@
 12. The inventory shows each thing exactly as often as it's listed, under the bag that really
     carries it.
 13. `--motto`, `--inventory` and `--signed` never change the packing, the manoeuvres, the colours or
-    the border's motifs. Without them I get the very same sampler as before they were added.
+    the border's motifs.
+14. A heavier bag never has a shorter handle than a lighter one, in the same sampler or another.
+15. How far the handles stretch never changes the packing, the order of manoeuvres, the colours, the
+    border or the choice of motto.
 
 ## Other rules
 - A comma always separates two things, unless it's between digits, as in "1,5 kg".
@@ -59,6 +63,9 @@
 - There are two to eight bags, filled evenly in the list's order. A bag is empty only if there are
   fewer than two things to bag.
 - Within a bag, the tallest things stand at the back.
+- A handle's drop, from where it hangs to its bag's mouth, is 76 for an empty bag. Each kilo in the
+  whole bag adds 10, in proportion, up to 5 kg. It's one taut thread of that length all through the
+  loop. The likenesses in the inventory have short handles, whatever the weight.
 - A bag comes in front of the others while it's handed over.
 - If the list has no melon, one is bought on impulse. If it has several, the first is the one that
   slips, and the others go in bags.
@@ -72,6 +79,9 @@
 - A list that's empty or isn't UTF-8 is refused, and so is an `--out` that's the list's own file,
   whether the list is named or comes by `<`. Through a pipe, the program can't tell.
 - The argument after `--motto` or `--signed` is its text, even if it starts with a dash.
+- A character is what a reader sees as one, for the limits of 200 and for lozenges. So an `e` with a
+  combining accent is `é`, and an emoji that's made of several is one lozenge.
+- A weight that rounds to 1,000 g, such as 999.5 g, is stitched as `1.0 kg`.
 - A line break in a motto or signature is white space. Only `|` starts a line.
 - Curly quotes are U+2018 to U+201F, and long dashes are U+2012 to U+2015. `÷` isn't a letter, so it
   can't be stitched.
