@@ -67,7 +67,7 @@ pub fn Group.heading(self) -> Text {
 fn weight(grams: F64) -> Text {
   // In floating point, 2.05 kg comes to a hair under 2,050 g, which wouldn't round up.
   exact = grams.round_to(6)
-  if exact < 1000.0 { return "{exact.to_fixed(0)} g" }
+  if exact.round() < 1000.0 { return "{exact.to_fixed(0)} g" }
   "{((exact / 100.0).round() / 10.0).to_fixed(1)} kg"
 }
 

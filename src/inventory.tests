@@ -20,9 +20,9 @@ test "an empty bag has no group, and a tie goes to the melon" {
   expect read_out(["melon"]) == ["1.8 kg Heaviest|melon"]
 }
 
-test "a weight is in whole grams under a kilo, and otherwise in tenths of a kilo" {
+test "a weight is in whole grams if those are under a kilo, and otherwise in tenths of a kilo" {
   expect [0.001, 0.5, 2.5, 450.49, 999.4, 999.5, 1000.0, 1049.5, 1050.0, 9950.0].map(weight)
-    == ["0 g", "1 g", "3 g", "450 g", "999 g", "1000 g", "1.0 kg", "1.0 kg", "1.1 kg", "10.0 kg"]
+    == ["0 g", "1 g", "3 g", "450 g", "999 g", "1.0 kg", "1.0 kg", "1.0 kg", "1.1 kg", "10.0 kg"]
 }
 
 fn weight_of(entry: Str) -> Text { weight(packing.pack([entry]).bag_grams()[0]) }
@@ -30,7 +30,7 @@ fn weight_of(entry: Str) -> Text { weight(packing.pack([entry]).bag_grams()[0]) 
 test "every half rounds up, however floating point has it" {
   for n in 10..1000 {
     expect weight_of("{n / 10}.{n % 10}5 kg") == "{(n + 1) / 10}.{(n + 1) % 10} kg"
-    expect weight_of("0.{n.zero_pad(3)}5 kg") == "{n + 1} g"
+    expect weight_of("0.{n.zero_pad(3)}5 kg") == if n == 999 { "1.0 kg" } else { "{n + 1} g" }
   }
 }
 

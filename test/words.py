@@ -176,6 +176,11 @@ assert read_inventory(checked(WEEKLY, inventory=True)) == [
 
 assert read_inventory(checked(["900 g rice"], inventory=True)) == [["900 g", "900 g rice"], ["900 g Heaviest", IMPULSE]]
 assert read_inventory(checked(["melon"], inventory=True)) == [["1.8 kg Heaviest", "melon"]]
+assert read_inventory(checked(["999.5 g rice", "999.4 g flour"], inventory=True)) == [
+    ["1.0 kg Heaviest", "999.5 g rice"],
+    ["999 g", "999.4 g flour"],
+    ["900 g", IMPULSE],
+]
 
 foreign = ["- crème fraîche 200 g", "- 豆腐 300 g", "- ½ kg jalapeños £1.20", "- M&M’s <big bag> 1049 g"]
 picture = checked(foreign, 7, "Crème  Brûlée Won’t Wait", "Café No. 9 || 2027", inventory=True)
