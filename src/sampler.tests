@@ -34,15 +34,15 @@ test "the pucker's path stays under the hook of the bag that it follows" {
   }
 }
 
-// These were taken before there were any options for lettering. Each seed chooses another motto.
-test "a sampler with no words of my own is the same as ever, to the byte" {
+// These were last renewed when the handles were made to stretch. Each seed chooses another motto.
+test "a sampler with no words of my own hasn't changed by a byte" {
   (seed, hash) = each(
-    (1, u64(7932956806554489708)),
-    (2, u64(659628686056675548)),
-    (3, u64(10542342109318512237)),
-    (5, u64(15596884991793786366)),
-    (14, u64(4459510880278205604)),
-    (15, u64(3165101630816454764)),
+    (1, u64(9621807959420541870)),
+    (2, u64(8930117859914231091)),
+    (3, u64(8380756991248059756)),
+    (5, u64(6117149033405074297)),
+    (14, u64(332368024276509999)),
+    (15, u64(17521247494901791745)),
   )
 
   expect fnv.hash_64(stitch(groceries, seed)) == hash

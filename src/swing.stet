@@ -6,11 +6,19 @@ import ./stitches
 // `handle` is the drop from the hook to the bag's mouth.
 pub data BagSize { width: F64, height: F64, handle: F64 }
 
-// A heavier bag is bigger and pulls its handle longer, but by less and less.
+// A heavier bag is bigger, but by less and less.
 pub fn size_for(grams: F64) -> BagSize {
   heft = 1.0 - 2500.0 / (grams + 2500.0)
-  BagSize { width: 56.0 + 44.0 * heft, height: 50.0 + 50.0 * heft, handle: 76.0 + 24.0 * heft }
+  BagSize { width: 56.0 + 44.0 * heft, height: 50.0 + 50.0 * heft, handle: drop_for(grams) }
 }
+
+const empty_drop = 76.0
+const grams_per_unit = 100.0
+
+// A thread gives no more after this, which keeps the biggest bag on the knee clear of the ground.
+const full_stretch_grams = 5000.0
+
+fn drop_for(grams: F64) -> F64 { empty_drop + min(grams, full_stretch_grams) / grams_per_unit }
 
 // The bag's edge, measured from its hook as it hangs straight down.
 pub fn BagSize.shape(self) -> List<Point> {

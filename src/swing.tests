@@ -3,6 +3,17 @@ import ./geometry { distance }
 import ./helpers { performed }
 import ./packing { BagCount }
 
+test "each kilo adds 10 to a handle's drop, up to 5 kg" {
+  weights = [0.0, 50.0, 500.0, 1000.0, 4950.0, 5000.0, 5001.0, 90_000.0, F64.infinity()]
+  expect weights.map(grams => size_for(grams).handle)
+    == [76.0, 76.5, 81.0, 86.0, 125.5, 126.0, 126.0, 126.0, 126.0]
+}
+
+test "a bag goes on growing after its handle has stopped" {
+  expect size_for(2500) == BagSize { width: 78, height: 75, handle: 101 }
+  expect size_for(7500) == BagSize { width: 89, height: 87.5, handle: 126 }
+}
+
 test "not even an infinitely heavy bag touches the ground" (bags: BagCount, seed: Int) {
   frames = performed(bags, seed)
   size = size_for(F64.infinity())
@@ -18,7 +29,7 @@ test "not even an infinitely heavy bag touches the ground" (bags: BagCount, seed
 
 test "no bag jumps where the loop joins" (bags: BagCount, seed: Int) {
   frames = performed(bags, seed)
-  size = size_for(3000)
+  size = size_for(each(3000.0, F64.infinity()))
   for bag in 0..bags {
     hanging = hang(bag, size, frames)
     for point in size.shape() {

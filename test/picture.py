@@ -72,7 +72,7 @@ def check_pucker_follows(picture, name):
         assert abs(picture.place(picture.named["pucker"], phase)[0] - middle) < 12
 
 
-for seed, items in enumerate([["melon"], ["tea"], WEEKLY[:4], WEEKLY[:11], WEEKLY]):
+for seed, items in enumerate([["melon"], ["tea"], WEEKLY[:4], WEEKLY[:11], WEEKLY, ["900 kg flour"] * 16]):
     picture = Picture(items, seed)
     check_everything_is_carried(picture, items)
     check_loop_closes(picture)
@@ -82,6 +82,7 @@ for seed, items in enumerate([["melon"], ["tea"], WEEKLY[:4], WEEKLY[:11], WEEKL
 
 check_pucker_follows(Picture(["tea", "5 kg flour", "jam", "melon"], 1), "flour")
 check_pucker_follows(Picture(["tea", "5 kg flour", "jam", "6 kg melon"], 1), "melon")
+check_pucker_follows(Picture(["6 kg watermelon", "1 kg flour", "1 kg sugar £2.50"], 1), "watermelon")
 
 # Two things share a bag, and together outweigh the heaviest single thing and the melon.
 check_pucker_follows(Picture(["5 kg flour", "tea", "3 kg rice", "3 kg oats", "4 kg melon"] + ["jam"] * 6, 1), "rice")
