@@ -8,6 +8,19 @@ pub data BagSize { width: F64, height: F64, handle: F64 }
 
 // A heavier bag is bigger, but by less and less.
 pub fn size_for(grams: F64) -> BagSize {
+  // An empty bag's drop is 76, and each kilo adds 10, up to 5 kg.
+  claim if 0.0 <= grams <= 5000.0 {
+    (result.handle - (76.0 + 10.0 * grams / 1000.0)).abs() <= 1e-9
+  }
+
+  claim if grams >= 5000.0 { result.handle == 126.0 }
+
+  // No bag is bigger or hangs lower than the infinitely heavy one, which is tested against the
+  // ground.
+  claim if grams >= 0.0 {
+    result.handle <= 126.0 and result.height <= 100.0 and result.width <= 100.0
+  }
+
   heft = 1.0 - 2500.0 / (grams + 2500.0)
   BagSize { width: 56.0 + 44.0 * heft, height: 50.0 + 50.0 * heft, handle: drop_for(grams) }
 }
@@ -19,6 +32,11 @@ const grams_per_unit = 100.0
 const full_stretch_grams = 5000.0
 
 fn drop_for(grams: F64) -> F64 { empty_drop + min(grams, full_stretch_grams) / grams_per_unit }
+
+pub proof fn heavier_is_never_shorter(lighter: F64, heavier: F64) {
+  require 0.0 <= lighter <= heavier
+  claim size_for(lighter).handle <= size_for(heavier).handle
+}
 
 // The bag's edge, measured from its hook as it hangs straight down.
 pub fn BagSize.shape(self) -> List<Point> {

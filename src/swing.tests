@@ -12,6 +12,7 @@ test "each kilo adds 10 to a handle's drop, up to 5 kg" {
 test "a bag goes on growing after its handle has stopped" {
   expect size_for(2500) == BagSize { width: 78, height: 75, handle: 101 }
   expect size_for(7500) == BagSize { width: 89, height: 87.5, handle: 126 }
+  expect size_for(F64.infinity()) == BagSize { width: 100, height: 100, handle: 126 }
 }
 
 test "not even an infinitely heavy bag touches the ground" (bags: BagCount, seed: Int) {
