@@ -19,6 +19,14 @@ no scripts or fonts. A viewer that can't animate shows the opening pose.
 - The list and `--seed` (1 by default) choose the manoeuvres, the colours, the border and the motto.
 - It exits with 2 for a list or an option that it can't use, and 3 if it can't write the sampler.
 
+## The handles
+A handle's drop is the distance from where it hangs to its bag's mouth. On a cloth that's 1,000 wide,
+an empty bag's drop is 76, and **each kilo in the bag adds 10, up to 5 kg.** So 500 g adds 5, and 3 kg
+adds 30. A heavier bag's handle stays at 126, which keeps even the biggest off the ground.
+
+It's the whole bag's weight that counts, and the loose melon stretches nothing. A handle keeps its
+length all through the loop. The likenesses in the inventory have short handles, whatever they weigh.
+
 ## Your own words
 - `--motto TEXT` takes the place of the chosen motto.
 - `--inventory` stitches the list under the motto, in two columns. Each bag's things are headed by
@@ -77,6 +85,7 @@ up to 200 characters. An inventory takes up to 200 things, of up to 200 characte
 - `honey dew melon` is a jar, because of the word `honey`.
 - `，` and `、` don't separate things.
 - A thing needn't be in view all the time. It may be behind another bag for most of the loop.
+- In a bunch of very heavy bags, the outermost may swing a corner past the cloth's edge for a moment.
 
 ## What's proved
 These hold for every list and seed, unless the program stops with a panic.
@@ -88,6 +97,9 @@ These hold for every list and seed, unless the program stops with a panic.
 - **The heaviest.** Neither the melon nor any bag, with all that's in it, outweighs the one that's
   chosen. A tie goes to the melon, and then to the earlier bag. Every entry weighs a number that's
   0 or more, but that it's the right number is only tested.
+- **The handles.** The drop that's worked out for a weight is 76, and 10 for each kilo up to 5 kg. A
+  greater weight never gives a shorter one. That each bag is drawn with its own weight's drop, and
+  clears the ground, is only tested.
 - **The plan.** Bags move one at a time, each from where it really hangs, and always to or from a
   hand. Both hands start with bags. The first act empties the left one, and the second the right
   hand and elbow. Each act starts where the one before ended, and the last puts every bag back where
@@ -109,7 +121,7 @@ That nothing panics, that the list is never saved over, that bullets and spare s
 removed, that the loose thing is a melon, how an entry is weighed, that a price doesn't change a
 weight, that freeing the left hand uses an elbow, the knee, the neck and the teeth, that different
 lists and seeds give different orders (two may match by chance), that every act and scene is played,
-what's refused, that a sampler without the three options hasn't changed by a byte (for six seeds),
+what's refused, that a sampler without the three options stays the same to the byte (for six seeds),
 and everything about how the plan is acted out and drawn.
 
 Drawn seeds check these on the frames:
@@ -119,10 +131,13 @@ Drawn seeds check these on the frames:
 - The pocket, the key and the melon come in the right order. The melon never leaves the arm, and no
   bag is in its way.
 
-Six scripts in test/ play the built program's SVG, for fixed lists and seeds. They use a small
+Seven scripts in test/ play the built program's SVG, for fixed lists and seeds. They use a small
 player of their own, and not a browser.
 - picture.py: everything on the list is in the picture, every bag is held up and off the ground, the
   face never changes, the pucker follows the heaviest, and the loop closes without a jump.
+- handles.py: each handle is one taut thread, with its bag's drop all through the loop. In six
+  samplers, the packing, the movements, the colours, the border and the words are as they were
+  before the handles stretched.
 - story.py: the left pocket is searched and turned out. The key goes from the right pocket nearly to
   the lock and back, in a hand with no bag. The melon rolls down the arm and is caught after that.
   The lining, the key and the melon can each be seen when it matters.
