@@ -88,33 +88,30 @@ up to 200 characters. An inventory takes up to 200 things, of up to 200 characte
 - In a bunch of very heavy bags, the outermost may swing a corner past the cloth's edge for a moment.
 
 ## What's proved
-These hold for every list and seed, unless the program stops with a panic.
+These hold for every list and seed, unless the program stops with a panic. Each is about one step in
+working a sampler out. **Nothing about the picture itself is proved.** That the steps are joined up
+rightly, and that the SVG shows what they worked out, is only tested.
 - **Reading.** The list is cut at every separator and nowhere else. Each entry gives one thing, in
   order and with its words unchanged, except that numbering, bullets and boxes may go from its
   front. An entry is dropped only if nothing but blanks is left.
 - **Packing.** Each thing that was read is packed exactly as often as it's listed, in a bag or as
   the loose melon.
-- **The heaviest.** Neither the melon nor any bag, with all that's in it, outweighs the one that's
-  chosen. A tie goes to the melon, and then to the earlier bag. Every entry weighs a number that's
-  0 or more, but that it's the right number is only tested.
-- **The handles.** The drop that's worked out for a weight is 76, and 10 for each kilo up to 5 kg. A
-  greater weight never gives a shorter one. That each bag is drawn with its own weight's drop, and
-  clears the ground, is only tested.
-- **The plan.** Bags move one at a time, each from where it really hangs, and always to or from a
-  hand. Both hands start with bags. The first act empties the left one, and the second the right
-  hand and elbow. Each act starts where the one before ended, and the last puts every bag back where
-  it began. Planning can't go round for ever.
-- **Free hands.** The passes made so far have emptied the left hand when its pocket is
-  searched, the right hand when the key is drawn, and that hand and elbow when the melon slips.
+- **Weights.** A bag's weight is the sum of its things' weights, and none is below 0. That a thing
+  gets the weight that you wrote is only tested, and the rules below use whatever weight it got.
+- **The heaviest.** No bag or melon outweighs the one that's chosen. A tie goes to the melon, and
+  then to the earlier bag. Rounding can break a tie, as between `2.01 kg` and `2010 g`.
+- **The handles.** A handle's drop is 76, plus 10 for each kilo up to 5 kg. A greater weight never
+  gives a shorter drop. That the bags clear the ground is only tested.
+- **The plan.** Bags move one at a time, each from where it hangs, and always to or from a hand.
+  Both hands start with bags, and every bag ends where it began. Planning always finishes.
+- **Free hands.** In the plan, no bag is in the left hand when its pocket is searched, or in the
+  right hand when the key is drawn. None is on the right hand or elbow when the melon slips.
 - **The inventory's groups.** Each bag that holds anything has a group, in order, with just that
-  bag's things and weight, and the melon's is last. Exactly one is marked, and it's the heaviest.
-  How a weight is rounded and written is only tested.
+  bag's things and weight, and the melon's is last. The heaviest group is marked, and no other.
+  Writing the headings, with their rounded weights, is only tested.
 - **Wrapping.** Breaking words into lines keeps every letter, in order, and splits no word that fits
-  on a line of its own. No line is wider than the room it's given, counted in crosses. Turning text
-  into letters, and placing the lines on the cloth, are only tested.
-
-The proofs stop there. None is about a pose, a position on the cloth or the SVG, or about how one
-of these steps is joined to the next in `main` and `sampler`.
+  on a line of its own. No line is wider than the room it's given. Turning your text into those
+  letters is only tested.
 
 ## What's only tested
 That nothing panics, that the list is never saved over, that bullets and spare spaces are really
