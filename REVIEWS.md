@@ -69,3 +69,72 @@ README.md or NOTES.md allows each of these. I tried them, and they could hurt a 
   227 g.
 - **`flour, 2 kg` is two things:** flour, and a 2 kg parcel in another bag. A list with `，` or `、`
   between its things is just one.
+
+## 2027-01-07, a second review, at 3948ed6
+The program hasn't changed since the review above, so its findings stand, and aren't repeated here.
+
+### What I tried
+- **The animation in Chromium:** 72 poses across the loops of two samplers, with five bags and eight,
+  and pointing at every thing in their bags. In three samplers, nothing moved by half a pixel across
+  the join of the loop, even at the hundredth.
+- **The lettering in Chromium:** every letter, and the largest inventory, motto and signature
+  together (10 MB and 57,550 long, made in 0.2 s).
+- **The scripts' checks on 600 new lists and seeds,** of 1 to 100 things: the pocket, the key, the
+  melon, the bags' support, the join, and that each thing comes into view. All passed, and so did
+  the last check on 16 lists of 150 or 200.
+- **Orders of manoeuvres,** for 300 seeds on each of four lists. Only `milk` alone had repeats (6).
+- **The command line:** odd seeds, repeated options, mottos that look like options, and closed input
+  and output. `--out` to a FIFO, a device, a dangling link and a private file. A write that was cut
+  short left the old file whole.
+- **About 230 more entries:** counts in words, pasted Unicode, dates, brand names, other currencies,
+  other numbering, and rows from Markdown and spreadsheets.
+
+### Bugs
+I found none in the picture or the command line. These three are wrong weights, given without
+warning. Put each list in a file, and run `tmp/main list.txt --inventory`. In each list of two
+entries, the linen puckers toward the wrong one, and that one is marked `Heaviest`.
+
+1. **`a dozen` multiplies an earlier count, with no `x` between them.** The list is
+   `12 eggs (a dozen)` and `5 kg potatoes`. NOTES.md says that `a dozen` is one count, and that of two
+   counts with no `x`, only one is used. So the eggs should be 720 g, as `12 eggs (1 dozen)` are, but
+   they're **8.6 kg**, which is 144 eggs.
+
+   | Entry | Right | Given |
+   |-|-|-|
+   | `6 eggs or a dozen` | 720 g, as `6 eggs or 1 dozen` is | 4.3 kg |
+   | `24 eggs (two dozen)` | 1.4 kg, as `24 eggs (2 dozen)` is | 17.3 kg |
+   | `half a dozen eggs or a dozen` | 360 g, since the earlier count is in dozens | 4.3 kg |
+
+   Two nearby answers may be worth keeping: `2 boxes of a dozen eggs` are 24 today, and README.md
+   gives `eggs x6 £3 a dozen` as 72.
+
+2. **A fraction that's written with the fraction slash, `⁄` (U+2044), is read as its bottom number.**
+   Recipes that are pasted from the web can have it. The list is `1⁄4 lb ham` and `1 kg flour`. The
+   ham should be 114 g, as `1/4 lb ham` and a quarter of a pound are, but it's **1.8 kg**, which is
+   4 lb. Likewise `1⁄2 kg flour` is 2.0 kg in place of 500 g, and `1 1⁄2 lb mince` is 908 g in place
+   of 681 g. README.md's limits don't warn of it.
+
+3. **A name that's a unit with `es` after it is taken for that unit (minor).** The list is
+   `2 Gales honey` and `5 kg potatoes`. That's two jars, or 900 g, as `2 Gale's honey` is, but it's
+   **7.6 kg**, which is two gallons. Likewise `2 Les Dauphins wine` is two litres, and not two
+   bottles. Neither `gales` nor `les` spells one of README.md's units.
+
+### For the owner to decide
+README.md or NOTES.md allows each of these. I tried them, and they could hurt a user.
+- **Numbering other than `1.` and `1)` is a count,** though README.md says that numbering is ignored.
+  `(9) milk` and `9 - milk` are 9.3 kg. In a list from `1 - bread` to `10 - milk`, the bags grew from
+  1.5 kg to 13.0 kg. The bullets `●`, `▪` and `‣` aren't removed either, and so are lozenges.
+- **Swapping the two files loses the list.** `tmp/main sampler.svg -o list.txt` reads the sampler as
+  shopping, replaces the list with 56 MB, and exits with 0. The review above asks whether `--out`
+  should refuse a file that isn't an SVG, which would stop this too.
+- **`1 kg 500 g flour` is 500 g,** and lighter than `1 kg sugar`, though `1 lb 8 oz` adds up.
+- **`a gallon of milk` is 1.0 kg, and `half a gallon of milk` is 1.9 kg,** so the half is the heavier.
+  Other amounts in words are passed over too: `two dozen eggs` are twelve.
+- **Eggs, fruit and vegetables take any number as a count.** `bananas 99c` are 12.9 kg,
+  `apples ₹200` are 32 kg, and `bananas PLU 4011` are 521 kg.
+- **A size is taken for a weight.** `50 l bin bags` are 50 kg, and `13 gallon trash bags x 80` are
+  nearly 4 tonnes.
+- **A note after a thing can change what it is.** `30 eggs for cake` is a 700 g loaf.
+  `melon for fruit salad` is greens, and another melon is bought on impulse. `bread (no melon)` is
+  the melon that slips.
+- **`bread x2,6 eggs` is one thing,** 2.6 eggs of 156 g, and no bread is stitched in a bag.
