@@ -94,3 +94,20 @@ test "too many things, or too long a thing, are refused only for an inventory" w
     expect run_command("--inventory", input: most).exit_code == 0
   })
 }
+
+fn not_a_sampler(name: Str) -> CommandResult {
+  refusal("--out won't replace \"{name}\", which doesn't begin with <svg")
+}
+
+test "an old sampler is replaced, but my list isn't when I swap the names or pipe it in"
+    with scenarios {
+  with_tool(() => {
+    write_file("sampler.svg", "<svg xmlns='http://www.w3.org/2000/svg'></svg>\n")
+    expect run_command("list --out sampler.svg") == CommandResult {}
+    expect read_file("sampler.svg") == run_command("list").stdout
+
+    expect run_command("sampler.svg --out list") == not_a_sampler("list")
+    expect run_command("--out list", input: "milk\neggs\n") == not_a_sampler("list")
+    expect read_file("list") == "milk\neggs\n"
+  })
+}
