@@ -7,6 +7,22 @@ import ./sampler { Inscription }
 import ./shopping
 import ./wording { Passage }
 
+// No file is written but the sampler, and that never takes the place of an ordinary file unless it
+// was empty or began with "<svg".
+claim never uses files except [files.read, io.save_or_print]
+claim before io.save_or_print(_, _) { not io.save_or_print called }
+
+claim before io.save_or_print(out, _) {
+  if out is some(path) {
+    (any io.stat(seen) returned found { seen == path and found?.kind is not some(:file) })
+      or every contents: List<u8> {
+        if io.holds(path.display(), contents) {
+          contents.is_empty() or contents.starts_with("<svg")
+        }
+      }
+  }
+}
+
 // Stitches a shopping list into an animated SVG sampler.
 data Options {
   list: cli.FileOrDash?,  // the shopping list, or standard input if there's none

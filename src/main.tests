@@ -111,3 +111,21 @@ test "an old sampler is replaced, but my list isn't when I swap the names or pip
     expect read_file("list") == "milk\neggs\n"
   })
 }
+
+test "--out replaces a file only if it's empty or begins with <svg" (opening: u8, rest: List<u8>)
+    with scenarios {
+  openings = ["", "<svg", "<sv", "<SVG", " <svg", "\u{feff}<svg", "<?xml?><svg", "milk\n<svg"]
+  before = concat([openings[Int(opening) % openings.size], rest])
+  command = each("list -o saved", "-o saved")
+  with_tool(() => {
+    write_file("saved", before)
+    ended = run_command(command, input: "milk\neggs\n")
+    after = scenarios.read_file_bytes("saved") else panic("the file has gone")
+    if before.is_empty() or before.starts_with("<svg") {
+      expect ended == CommandResult {} and after.contains("<title>eggs</title>")
+    } else {
+      expect ended == not_a_sampler("saved")
+      expect after == before
+    }
+  })
+}
