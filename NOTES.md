@@ -32,6 +32,7 @@
 14. A heavier bag never has a shorter handle than a lighter one, in the same sampler or another.
 15. How far the handles stretch never changes the packing, the order of manoeuvres, the colours, the
     border or the choice of motto.
+16. `--out` never destroys a file that isn't an SVG.
 
 ## Other rules
 - A comma always separates two things, unless it's between digits, as in "1,5 kg".
@@ -77,7 +78,10 @@
 - The melon rolls down the arm without ever leaving it, so it too is carried throughout. The key is
   pocketed on the way to the catch.
 - A list that's empty or isn't UTF-8 is refused, and so is an `--out` that's the list's own file,
-  whether the list is named or comes by `<`. Through a pipe, the program can't tell.
+  whether the list is named or comes by `<`. Those refusals come before that of a file that isn't an
+  SVG.
+- `--out /dev/stdout` is a link like any other, so with `>> log.txt` it's judged by `log.txt`.
+- An `--out` that can't even be looked at, such as a loop of links, is a file that can't be read.
 - The argument after `--motto` or `--signed` is its text, even if it starts with a dash.
 - A character is what a reader sees as one, for the limits of 200 and for lozenges. So an `e` with a
   combining accent is `é`, and an emoji that's made of several is one lozenge.

@@ -17,6 +17,8 @@ no scripts or fonts. A viewer that can't animate shows the opening pose.
   `2 x 1.5 l water` count.
 - Unfamiliar groceries come as parcels. Point at anything in a bag to see its name.
 - The list and `--seed` (1 by default) choose the manoeuvres, the colours, the border and the motto.
+- `--out` replaces an ordinary file only if it's empty or begins with `<svg`, as every sampler does.
+  A link is judged by what it leads to. Any other file, or one that can't be read, is refused.
 - It exits with 2 for a list or an option that it can't use, and 3 if it can't write the sampler.
 
 ## The handles
@@ -84,12 +86,13 @@ up to 200 characters. An inventory takes up to 200 things, of up to 200 characte
   and `1/3 kg`.
 - `honey dew melon` is a jar, because of the word `honey`.
 - `，` and `、` don't separate things.
+- Printing with `>> list.txt` adds the sampler to your list. Only `--out` looks before it writes.
 - A thing needn't be in view all the time. It may be behind another bag for most of the loop.
 - In a bunch of very heavy bags, the outermost may swing a corner past the cloth's edge for a moment.
 
 ## What's proved
 These hold for every list and seed, unless the program stops with a panic. Each is about one step in
-working a sampler out. **Nothing about the picture itself is proved.** That the steps are joined up
+making a sampler. **Nothing about the picture itself is proved.** That the steps are joined up
 rightly, and that the SVG shows what they worked out, is only tested.
 - **Reading.** The list is cut at every separator and nowhere else. Each entry gives one thing, in
   order and with its words unchanged, except that numbering, bullets and boxes may go from its
@@ -112,9 +115,12 @@ rightly, and that the SVG shows what they worked out, is only tested.
 - **Wrapping.** Breaking words into lines keeps every letter, in order, and splits no word that fits
   on a line of its own. No line is wider than the room it's given. Turning your text into those
   letters is only tested.
+- **Saving.** The program writes no file but the one `--out`. It writes over an ordinary file only
+  after finding that it's empty or begins with `<svg`. Another program could still change that file
+  while the sampler is being stitched. That a sampler does get saved is only tested.
 
 ## What's only tested
-That nothing panics, that the list is never saved over, that bullets and spare spaces are really
+That nothing panics, that a list isn't saved over by its own sampler, that bullets and spare spaces are really
 removed, that the loose thing is a melon, how an entry is weighed, that a price doesn't change a
 weight, that freeing the left hand uses an elbow, the knee, the neck and the teeth, that different
 lists and seeds give different orders (two may match by chance), that every act and scene is played,

@@ -103,6 +103,16 @@ fn read_items(options: Options) -> List<Text> {
   items
 }
 
+// How every sampler begins.
+const svg_opening = "<svg"
+
+// Whether saving there would destroy nothing but an SVG. A device or a pipe has nothing to destroy.
+fn is_replaceable(path: Path) -> Bool {
+  if io.stat(path)?.kind is not some(:file) { return true }
+  var file = io.reader(path)
+  file.fill(svg_opening.size) == 0 or file.buffered().starts_with(svg_opening)
+}
+
 fn main() -> u8 {
   options = cli.read<Options>("other-pocket") catch e { return cli.report(e) }
   inscription = read_inscription(options) catch e {
@@ -116,8 +126,22 @@ fn main() -> u8 {
     }
   }
 
+  out = options.out?.path()
+  if out is some(path) {
+    may_replace = is_replaceable(path) catch e {
+      return io.report(2, "other-pocket: --out won't replace a file that it can't read: {e}")
+    }
+
+    if not may_replace {
+      return io.report(
+        2,
+        "other-pocket: --out won't replace a file that doesn't begin with <svg: {path}",
+      )
+    }
+  }
+
   picture = sampler.stitch(items, options.seed, inscription)
-  io.save_or_print(options.out?.path(), add => add(picture)) catch e {
+  io.save_or_print(out, add => add(picture)) catch e {
     return io.report(3, "other-pocket: the sampler wasn't written: {e}")
   }
 

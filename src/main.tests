@@ -1,4 +1,6 @@
 // These tests run the real main on a simulated machine.
+import file_details
+import system { FakeDisk }
 import server/scenarios { CommandResult, read_file, run_command, write_file }
 
 fn with_tool(scene: fn()) {
@@ -96,7 +98,7 @@ test "too many things, or too long a thing, are refused only for an inventory" w
 }
 
 fn not_a_sampler(name: Str) -> CommandResult {
-  refusal("--out won't replace \"{name}\", which doesn't begin with <svg")
+  refusal("--out won't replace a file that doesn't begin with <svg: {name}")
 }
 
 test "an old sampler is replaced, but my list isn't when I swap the names or pipe it in"
@@ -128,4 +130,23 @@ test "--out replaces a file only if it's empty or begins with <svg" (opening: u8
       expect after == before
     }
   })
+}
+
+test "--out leaves a file that it can't read, whatever is in it" with scenarios {
+  before = each("", "<svg/>", "milk")
+  with_tool(() => {
+    write_file("saved", before)
+    scenarios.main_host().edit_disk(disk => { disk.denied = ["saved"] })
+    expect run_command("list -o saved") == refusal("\"saved\": access is denied")
+    expect run_command("-o saved", input: "milk")
+      == refusal("--out won't replace a file that it can't read: \"saved\": access is denied")
+    expect read_file("saved") == before
+  })
+}
+
+test "a file that may be written but not read isn't taken for an empty one"
+    with Fs, Disk, FileInfo, FileControl = FakeDisk.new() {
+  io.save("saved", each("", "<svg/>", "milk"))
+  file_details.chmod("saved", 0o200)
+  expect is_replaceable("saved") fails io.Error { reason: :denied, .. }
 }

@@ -24,7 +24,7 @@ expect_exit 0 "$PROGRAM" < list
 expect_text out eggs
 cmp saved.svg out
 
-# However the list is given, and whatever it's called, only another file may be saved over.
+# However the list is given, and whatever it's called, it's never saved over.
 cp list original
 ln -s list soft
 ln list hard
@@ -38,14 +38,48 @@ for given in $names; do
     done
 
     cp original twin
+    expect_exit 2 "$PROGRAM" $operand -o twin < "$given"
+    expect_text err twin
+    cmp twin original
+
+    echo '<svg/>' > twin
     expect_exit 0 "$PROGRAM" $operand -o twin < "$given"
     cmp twin saved.svg
   done
+
+  cat list | expect_exit 2 "$PROGRAM" -o "$given"
+  expect_text err "$given"
+  cmp list original
 done
 
 # Standard input isn't the list when a file is named.
-cp original twin
 expect_exit 0 "$PROGRAM" list -o twin < twin
+
+# A link is judged by what it leads to, even if that's nothing yet.
+ln -s target link
+expect_exit 0 "$PROGRAM" list -o link
+for contents in '' '<svg/>'; do
+  printf '%s' "$contents" > target
+  expect_exit 0 "$PROGRAM" list -o link
+  test -L link
+  cmp target saved.svg
+done
+
+# Devices and pipes are written without being read.
+expect_exit 0 "$PROGRAM" list -o /dev/null
+for printed in - /dev/stdout; do
+  expect_exit 0 "$PROGRAM" list -o "$printed"
+  cmp out saved.svg
+  "$PROGRAM" list -o "$printed" | cmp - saved.svg
+done
+
+mkfifo pipe
+timeout 60 cmp pipe saved.svg &
+expect_exit 0 "$PROGRAM" list -o pipe
+wait $!
+
+mkdir folder
+expect_exit 3 "$PROGRAM" list -o folder
 
 expect_exit 2 "$PROGRAM" missing
 expect_text err 'no such file or folder'
