@@ -1,0 +1,60 @@
+#!/usr/bin/env python3
+"""Checks that the bags, and the things in them, stay inside the frame and off the ground."""
+from sight import UNPAINTED
+from viewer import SVG, Picture, numbers, points
+
+FRAME, WIDTH, GROUND = 14, 1000, 968
+EVERYDAY = """2 l water, 6 apples, 6 x 330 ml beer, butter, jam, wine, soup, 2 l milk, 1 l juice, coffee,
+    pasta, tea, bananas, 1 kg carrots, 1.5 kg flour, 2.5 kg potatoes, chicken, onions, bread, 1 kg rice,
+    6 eggs, salmon, cheese, yoghurt, leeks""".split(",")
+
+
+def stitches_in(picture, lineage, width=2.3):
+    """The corners of all that's painted, as measured in the first of some nested elements."""
+    element = lineage[-1]
+    width = float(element.get("stroke-width", width))
+    if element.tag in (SVG + "use", SVG + "g"):
+        parts = [picture.named[element.get("href")[1:]]] if element.get("href") else element
+        return [corner for part in parts for corner in stitches_in(picture, (*lineage, part), width)]
+    if element.tag in UNPAINTED:
+        return []
+    if element.tag == SVG + "circle":
+        x, y, radius = (float(element.get(name)) for name in ("cx", "cy", "r"))
+        corners, reach = [complex(x, y)], radius + width / 2
+    else:
+        corners, reach = points(numbers(element.get("d"))), width / 2
+    factor, offset = picture.transform(lineage, 0)
+    square = [reach * complex(x, y) for x in (-1, 1) for y in (-1, 1)]
+    return hull([(corner + edge) * factor + offset for corner in hull(corners) for edge in square])
+
+
+def hull(corners):
+    """Only the outermost corners can be the first to touch anything."""
+
+    def half(ordered):
+        kept = []
+        for corner in ordered:
+            while len(kept) > 1 and ((kept[-1] - kept[-2]).conjugate() * (corner - kept[-2])).imag <= 0:
+                kept.pop()
+            kept.append(corner)
+        return kept
+
+    ordered = sorted(corners, key=lambda corner: (corner.real, corner.imag))
+    return half(ordered) + half(reversed(ordered))
+
+
+def check_bags_stay_inside(items, seed):
+    picture = Picture(items, seed)
+
+    # This looks between the keyframes as well as at them.
+    moments = 2 * max(len(values) - 1 for _, values in picture.tracks.values())
+    for bag in picture.all("bag"):
+        edge = hull(stitches_in(picture, (bag,)))
+        for moment in range(moments):
+            for point in picture.place(bag, moment / moments, edge):
+                is_inside = FRAME < point.real < WIDTH - FRAME and FRAME < point.imag < GROUND
+                assert is_inside, (items[:3], seed, picture.seconds * moment / moments, point)
+
+
+check_bags_stay_inside(EVERYDAY, 12)
+check_bags_stay_inside(["25 kg flour"] * 16, 22)
