@@ -28,6 +28,33 @@ test "not even an infinitely heavy bag touches the ground" (bags: BagCount, seed
   }
 }
 
+type Grams = Int where 0 <= it <= 30_000
+
+// The corners of a bag, and of more room than the things in its mouth ever take.
+fn BagSize.with_things(self) -> List<Point> {
+  @shape() + stitches.block(-0.9 * @width, @handle - 120.0, 0.9 * @width, @handle + 20.0)
+}
+
+test "no bag, and nothing in one, comes near the frame or the ground" (
+  bags: BagCount,
+  seed: Int,
+  grams: Grams,
+) {
+  frames = performed(bags, seed)
+  size = size_for(each(F64(grams), F64.infinity()))
+  corners = size.with_things()
+  for bag in 0..bags {
+    hanging = hang(bag, size, frames)
+    for tick in 0..frames.size {
+      for corner in corners {
+        // The frame is 14 wide, and a bag's threads and shadow spread a little past its corners.
+        point = hanging.on_cloth(tick, corner)
+        expect 20.0 < point.x < 980.0 and 20.0 < point.y < body.ground - 6.0
+      }
+    }
+  }
+}
+
 test "no bag jumps where the loop joins" (bags: BagCount, seed: Int) {
   frames = performed(bags, seed)
   size = size_for(each(3000.0, F64.infinity()))

@@ -1,5 +1,6 @@
 #!/usr/bin/env python3
 """Checks that the bags, and the things in them, stay inside the frame and off the ground."""
+from lists import THINGS, drawn_list
 from sight import UNPAINTED
 from viewer import SVG, Picture, numbers, points
 
@@ -58,3 +59,10 @@ def check_bags_stay_inside(items, seed):
 
 check_bags_stay_inside(EVERYDAY, 12)
 check_bags_stay_inside(["25 kg flour"] * 16, 22)
+
+for seed in range(40):
+    check_bags_stay_inside(drawn_list([2, 7, 12, 16, 25, 40, 100, 1000][seed % 8], seed), seed)
+
+# Each drawing fills the biggest bags, three to a bag, which is when a heap spreads widest.
+for seed, thing in enumerate(THINGS):
+    check_bags_stay_inside(["melon"] + [f"900 kg {thing}"] * 24, seed)
