@@ -9,7 +9,7 @@
 
 ## What must always hold
 1. Everything on my list is carried, from the first moment to the last.
-2. No bag ever touches the ground.
+2. No bag, and nothing in one, ever touches the frame or the ground.
 3. No bag moves without something visibly holding it, and bags change places one at a time.
 4. A hand is free before it goes to its pocket. The left pocket is empty, and the key goes back
    into the right one.
@@ -67,6 +67,7 @@
 - A handle's drop, from where it hangs to its bag's mouth, is 76 for an empty bag. Each kilo in the
   whole bag adds 10, in proportion, up to 5 kg. It's one taut thread of that length all through the
   loop. The likenesses in the inventory have short handles, whatever the weight.
+- A bag that nears the frame slows down and stops short of it. It may pass over the border.
 - A bag comes in front of the others while it's handed over.
 - If the list has no melon, one is bought on impulse. If it has several, the first is the one that
   slips, and the others go in bags.

@@ -88,7 +88,6 @@ up to 200 characters. An inventory takes up to 200 things, of up to 200 characte
 - `，` and `、` don't separate things.
 - Printing with `>> list.txt` adds the sampler to your list. Only `--out` looks before it writes.
 - A thing needn't be in view all the time. It may be behind another bag for most of the loop.
-- In a bunch of very heavy bags, the outermost may swing a corner past the cloth's edge for a moment.
 
 ## What's proved
 These hold for every list and seed, unless the program stops with a panic. Each is about one step in
@@ -104,7 +103,7 @@ rightly, and that the SVG shows what they worked out, is only tested.
 - **The heaviest.** No bag or melon outweighs the one that's chosen. A tie goes to the melon, and
   then to the earlier bag. Rounding can break a tie, as between `2.01 kg` and `2010 g`.
 - **The handles.** A handle's drop is 76, plus 10 for each kilo up to 5 kg. A greater weight never
-  gives a shorter drop. That the bags clear the ground is only tested.
+  gives a shorter drop. That the bags clear the frame and the ground is only tested.
 - **The plan.** Bags move one at a time, each from where it hangs, and always to or from a hand.
   Both hands start with bags, and every bag ends where it began. Planning always finishes.
 - **Free hands.** In the plan, no bag is in the left hand when its pocket is searched, or in the
@@ -128,19 +127,21 @@ what's refused, that a sampler without the three options stays the same to the b
 and everything about how the plan is acted out and drawn.
 
 Drawn seeds check these on the frames:
-- No bag touches the ground, however heavy it is.
+- No bag touches the frame or the ground, however heavy it is, and nor does the room for its things.
 - Every handle is on an arm, a hand, the raised knee, the neck or the mouth. It changes support only
   where two touch, or by sliding down a forearm.
 - The pocket, the key and the melon come in the right order. The melon never leaves the arm, and no
   bag is in its way.
 
-Seven scripts in test/ play the built program's SVG, for fixed lists and seeds. They use a small
+Eight scripts in test/ play the built program's SVG, for fixed lists and seeds. They use a small
 player of their own, and not a browser.
 - picture.py: everything on the list is in the picture, every bag is held up and off the ground, the
   face never changes, the pucker follows the heaviest, and the loop closes without a jump.
+- frame.py: every stitch of every bag, and of the things in it, stays inside the frame and off the
+  ground.
 - handles.py: each handle is one taut thread, with its bag's drop all through the loop. In six
   samplers, the packing, the movements, the colours, the border and the words are as they were
-  before the handles stretched.
+  before the handles stretched, except that bags near the frame swing less far.
 - story.py: the left pocket is searched and turned out. The key goes from the right pocket nearly to
   the lock and back, in a hand with no bag. The melon rolls down the arm and is caught after that.
   The lining, the key and the melon can each be seen when it matters.

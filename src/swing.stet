@@ -58,6 +58,7 @@ const degrees_per_jolt = 0.2
 
 pub fn hang(bag: Size, size: BagSize, frames: [Frame]) -> Hanging {
   hooks = frames.map(frame => frame.hook(bag))
+  edge = size.shape()
   var angles = List.filled(frames.size, 0.0), angle = 0.0, spin = 0.0
 
   // The second lap starts with the swing that the first ended with, so that the loop closes.
@@ -69,11 +70,36 @@ pub fn hang(bag: Size, size: BagSize, frames: [Frame]) -> Hanging {
       pull = resting_angle(bag, frame.supports) - angle
       spin += stiffness * pull + degrees_per_jolt * jolt - damping * spin
       angle += spin
-      angles[tick] = angle
+      angles[tick] = eased_off(angle, least_angle(edge, hooks[tick]))
     }
   }
 
   Hanging { size, hooks, angles }
+}
+
+// The frame starts at 986, and this leaves room for its shadow and for a bag's loose threads. The
+// person stands right of the middle, so no bag can reach the other side.
+const furthest_x = 974.0
+
+// The angle at which a bag, swinging to our right, would first reach `furthest_x`. The things in a
+// bag are so much nearer its hook that they never get there first.
+fn least_angle(edge: [Point], hook: Point) -> F64 {
+  room = furthest_x - hook.x
+  var least = -90.0
+  for corner in edge {
+    if corner.length() <= room { continue }
+    least = max(least, (corner.x.atan2(corner.y) - (room / corner.length()).asin()).to_degrees())
+  }
+
+  least
+}
+
+const easing_degrees = 10.0
+
+// A swing slows down over its last few degrees, so it never gets to `least` or seems to hit a wall.
+fn eased_off(angle: F64, least: F64) -> F64 {
+  spare = (angle - least) / easing_degrees
+  if spare >= 1.0 { angle } else { least + easing_degrees * (spare - 1.0).exp() }
 }
 
 // Bags that hang together fan out, so that some of each shows.

@@ -44,6 +44,10 @@ def hull(corners):
     return half(ordered) + half(reversed(ordered))
 
 
+def is_inside(point, by=0):
+    return FRAME + by < point.real < WIDTH - FRAME - by and FRAME + by < point.imag < GROUND - by
+
+
 def check_bags_stay_inside(items, seed):
     picture = Picture(items, seed)
 
@@ -51,10 +55,14 @@ def check_bags_stay_inside(items, seed):
     moments = 2 * max(len(values) - 1 for _, values in picture.tracks.values())
     for bag in picture.all("bag"):
         edge = hull(stitches_in(picture, (bag,)))
+        reach = max(map(abs, edge))
+        turn = picture.parent[bag]
         for moment in range(moments):
-            for point in picture.place(bag, moment / moments, edge):
-                is_inside = FRAME < point.real < WIDTH - FRAME and FRAME < point.imag < GROUND
-                assert is_inside, (items[:3], seed, picture.seconds * moment / moments, point)
+            phase = moment / moments
+            if is_inside(complex(*picture.value(picture.parent[turn], phase)), reach):
+                continue  # From this hook, it's inside however it swings.
+            for point in picture.place(bag, phase, edge):
+                assert is_inside(point), (items[:3], seed, picture.seconds * phase, point)
 
 
 check_bags_stay_inside(EVERYDAY, 12)
