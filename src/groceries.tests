@@ -80,6 +80,27 @@ test "a fraction isn't added to a number that isn't whole, or isn't next to it" 
   expect grams_of("{each("3 (", "1-", "2.5 ")}{each("1/2", "½")} kg flour") == 500.0
 }
 
+test "a slash or dots beside a number don't lose the amount" {
+  (entry, grams) = each(
+    ("500g/1lb 2oz mince", 510.0),
+    ("2.5kg/5lb 8oz potatoes", 2494.0),
+    ("100g/3½oz sugar", 98.0),
+    ("potatoes approx.5kg", 5000.0),
+    ("potatoes...5kg", 5000.0),
+    ("eggs x30/£5", 1800.0),
+    ("eggs x30...£5", 1800.0),
+    ("1lb.8oz mince", 678.0),
+  )
+
+  expect grams_of(entry) == grams
+}
+
+test "a full stop is a decimal point after a space or a lone x" {
+  expect grams_of(each(".5 kg flour", "flour .5kg", "flour (.5kg)", "flour/.5kg")) == 500.0
+  expect grams_of(each("2x.5kg flour", "2 X.5kg flour", "2×.5kg flour")) == 1000.0
+  expect grams_of("cake mix.5kg") == 5000.0
+}
+
 test "other numbers don't set the weight" {
   expect grams_of(each("2% milk", "0 milk", "1/0 milk", "milk...", "infinity milk")) == 1030.0
 }

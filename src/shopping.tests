@@ -19,6 +19,10 @@ test "numbering goes even if it's alone, after a bullet, or has no space after i
   expect parse("* - figs\n---") == ["figs"]
 }
 
+test "a number before a run of full stops is an amount, and not numbering" {
+  expect parse("30...eggs\n1..5kg rice\n2. ...tea") == ["30...eggs", "1..5kg rice", "...tea"]
+}
+
 test "amounts and repeats are kept" {
   expect parse("1,5 kg flour,2 eggs,2 eggs") == ["1,5 kg flour", "2 eggs", "2 eggs"]
 }
