@@ -186,10 +186,11 @@ spec fn is_marker(text: [u8], end: Int) -> Bool {
   0 < end <= text.size and (is_bullet_or_box(text[..end]) or is_item_number(text, end))
 }
 
-// Such as "12." or "3)", but not the "1." of "1.5 kg".
+// Such as "12." or "3)", but not the "1." of "1.5 kg" or the "6." of "6...eggs".
 spec fn is_item_number(text: [u8], end: Int) -> Bool {
   1 < end <= text.size
-    and (text[end - 1] == ')' or (text[end - 1] == '.' and text.get(end) is not some('0'..='9')))
+    and (text[end - 1] == ')'
+      or (text[end - 1] == '.' and text.get(end) is not some('0'..='9' | '.')))
     and every c in text[..end - 1] { '0' <= c <= '9' }
 }
 

@@ -282,3 +282,45 @@ test "a price between any two words leaves an entry's weight alone" (
     expect grams_of("{before} {price.written()} {after}") == grams_of(entry)
   }
 }
+
+// What a shopper might put between the parts of an entry, with no spaces.
+const joints: List<Text> = ["/", "//", "..", "...", "......", ".../"]
+
+// As the program weighs it, which is after reading it from a list.
+fn listed_grams(entry: Str) -> F64 { shopping.parse(entry).sum(item => grams_of(item)) }
+
+test "an amount weighs what it says, whatever slash or dots join it to the rest" (
+  amount: Measured,
+  other: Measured,
+  imperial: Imperial,
+  eggs: Packs,
+) {
+  joint = each(joints)
+  measure = Measured { ..amount, packs: 1 }.entry("").trim()
+  earlier = Measured { ..other, packs: 1 }.entry("").trim()
+  (entry, grams) = each(
+    ("flour{joint}{measure}", amount.size() * amount.measure().grams),
+    ("flour approx.{measure}", amount.size() * amount.measure().grams),
+    ("{measure}{joint}flour", amount.size() * amount.measure().grams),
+    ("{earlier}{joint}{measure} flour", amount.size() * amount.measure().grams),
+    ("{earlier}{joint}{imperial.written().trim()} mince", imperial.grams()),
+    ("{eggs}{joint}eggs", 60.0 * F64(eggs)),
+    ("eggs{joint}{eggs}", 60.0 * F64(eggs)),
+    ("eggs x{eggs}{joint}£5", 60.0 * F64(eggs)),
+  )
+
+  expect listed_grams(entry).is_near(grams, 1e-9 * grams)
+}
+
+test "any two words weigh the same with spaces around the slash or dots between them" {
+  joint = each(joints)
+  (before, after) = each(("", " eggs"), ("eggs x6 ", ""), ("2 x ", " kg rice"))
+  for left in jumble {
+    for right in jumble {
+      is_one_number = joint == "/" and left[left.size - 1].is_digit() and right[0].is_digit()
+      if is_one_number { continue }
+      expect listed_grams("{before}{left}{joint}{right}{after}")
+        == listed_grams("{before}{left} {joint} {right}{after}")
+    }
+  }
+}
