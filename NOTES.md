@@ -38,8 +38,9 @@
 - A comma always separates two things, unless it's between digits, as in "1,5 kg".
 - Any of Unicode's line breaks ends a line: LF, CR, VT, FF, U+0085, U+2028 and U+2029.
 - An entry loses any run of numbering, bullets and boxes from its front, and is dropped if that's
-  all it has. Numbering is digits and then `)`, or a `.` with no digit after it. Bullets are `-`,
-  `*`, `+`, `•`, `◦`, `·` and dashes, and boxes are `[ ]`, `[]`, `[x]`, `[X]`, `☐`, `☑` and `✓`.
+  all it has. Numbering is digits and then `)`, or a `.` with no digit or second `.` after it, so
+  "30...eggs" are thirty. Bullets are `-`, `*`, `+`, `•`, `◦`, `·` and dashes, and boxes are `[ ]`,
+  `[]`, `[x]`, `[X]`, `☐`, `☑` and `✓`.
 - Each entry is stitched once, whatever its amount. An amount changes only the weight.
 - Of two counts with no `x` to join them, the later one is used, unless the earlier is in dozens. So
   "12 eggs (2 x 6)" and "a dozen eggs size 2" are twelve, and so are "2 boxes of 12 eggs".

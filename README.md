@@ -53,6 +53,10 @@ up to 200 characters. An inventory takes up to 200 things, of up to 200 characte
 - Before `mg`, `g`, `gr`, `gram`, `ml`, `millilitre` or `milliliter`, a comma with exactly three
   digits after it groups thousands, so `1,500 g` is 1.5 kg. Any other comma in a number is a
   decimal point.
+- A slash that isn't between two digits reads as if it had a space on each side, and so does a run
+  of full stops. So `500g/1lb 2oz` is 510 g, by its later measure, and `potatoes...5kg` are 5 kg.
+- A full stop between a letter and a digit is no decimal point, unless the letter is a lone `x`. So
+  `approx.5kg` is 5 kg, but `.5 kg` is 500 g and `2x.5kg` is 1 kg.
 - An `x` or `×` multiplies, so `2 x 6 eggs` are twelve, and `a dozen eggs x2` are twenty-four. A `*`
   between two numbers is an `x`.
 - **In an entry with a unit, a count multiplies the measure only if an `x` stands next to that

@@ -206,7 +206,7 @@ fn Entry.sum_at(self, at: Size, next_price: Int, letters_follow: Bool) -> (Int, 
   // In "£1.99p", both signs have the same number.
   is_next_free = at + 1 < next_price or (touches_next and @is_small_change(at + 2))
   looks_ahead = touches_next or not @touches_number(at)
-  if looks_ahead and is_next_free and is_figure(next) and not next.starts_with("/") {
+  if looks_ahead and is_next_free and is_figure(next) {
     has_fraction =
       is_digits(ungrouped(next)) and is_price_fraction(@words[..next_price], at + 2, letters_follow)
     return (at, if has_fraction { at + 3 } else { at + 2 })
@@ -215,7 +215,7 @@ fn Entry.sum_at(self, at: Size, next_price: Int, letters_follow: Bool) -> (Int, 
   if is_figure(@words.get(at - 1) else "") { (number_start(@words, at), at + 1) } else { none }
 }
 
-// The half is part of the price in "wine £3 1/2", "£3 1/2 per kg" and "£3 1/2/kg", but not in
+// The half is part of the price in "wine £3 1/2", "£3 1/2 per kg" and "£3 1/2/100g", but not in
 // "£3 1/2 kg flour".
 fn is_price_fraction(words: [Text], at: Int, letters_follow: Bool) -> Bool {
   word = words.get(at) else return false
@@ -244,18 +244,16 @@ fn number_start(words: [Text], end: Int) -> Int {
 fn price_end(words: [Text], sum_end: Int) -> Int {
   if rate_end(words, sum_end) is some(end) { return end }
 
-  // A slash that touches a number is part of its word, as in "£2/kg" and "£2/100g".
+  // A slash between digits is part of their word, as in "£2/100g".
   last = words.get(sum_end - 1) else ""
   if not last.has('/') { return sum_end }
-  quantity_end(words, if last.ends_with("/") { sum_end } else { sum_end - 1 }) else sum_end
+  quantity_end(words, sum_end - 1) else sum_end
 }
 
 // Where a "per 100 g" or a "/dozen" ends, if one starts at `from`.
 fn rate_end(words: [Text], from: Int) -> Int? {
   at = past_marks(words, from)
-  word = try words.get(at)
-  if word is "per" | "/" { return quantity_end(words, at + 1) }
-  if word.starts_with("/") { quantity_end(words, at) } else { none }
+  if words.get(at) is some("per" | "/") { quantity_end(words, at + 1) } else { none }
 }
 
 // Where a number, a unit or "dozen", or a number with one of those, ends.
@@ -411,7 +409,7 @@ data Entry { words: List<Text> = [], attached: Set<Int> = Set() }
 // is how "2-1/2" differs from "2 1/2".
 fn entry_of(item: Str) -> Entry {
   var entry = Entry {}, previous = CharClass.space
-  for c in text_search.fold(item).replace("×", " x ").chars {
+  for c in with_punctuation_spaced(text_search.fold(item).replace("×", " x ")).chars {
     class = class_of(c)
     continues = class == previous or (previous == :numeral and class == :fraction)
     if class != :space {
@@ -427,4 +425,32 @@ fn entry_of(item: Str) -> Entry {
   }
 
   entry
+}
+
+// Parts a number from a slash or full stops that aren't its own, as in "500g/1lb", "rice...5kg" and
+// "approx.5kg".
+fn with_punctuation_spaced(text: Str) -> Text {
+  chars = text.char_list()
+  var spaced = ""
+  for at, c in chars {
+    (before, after) = (chars.get(at - 1) else ' ', chars.get(at + 1) else ' ')
+    match c {
+      '/' if not (before.is_digit() and after.is_digit()) => spaced.add(" / ")
+      '.' if before != '.' and after == '.' => spaced.add(" .")
+      '.' if before == '.' and after != '.' => spaced.add(". ")
+      '.' if after.is_digit() and ends_in_word(chars[..at]) => spaced.add(". ")
+      else => spaced.push_char(c)
+    }
+  }
+
+  spaced
+}
+
+// The x of "2x.5kg" is a sign, and not a word.
+fn ends_in_word(chars: [Char]) -> Bool {
+  match chars.last_items(2) {
+    [before, 'x'] => unicode.is_letter(before)
+    [.., last] => last != 'x' and unicode.is_letter(last)
+    else => false
+  }
 }

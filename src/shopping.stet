@@ -113,10 +113,10 @@ fn after_marker(text: Str) -> Str? {
   }
 
   end = text.bytes.skip(0, digits)
-  is_decimal = text.get(end + 1) is some('0'..='9')
+  is_amount = text.get(end + 1) is some('0'..='9' | '.')  // as in "1.5 kg" and "6...eggs"
   match text.get(end) {
     some(')') if end > 0 => text[end + 1..]
-    some('.') if end > 0 and not is_decimal => text[end + 1..]
+    some('.') if end > 0 and not is_amount => text[end + 1..]
     else => none
   }
 }
