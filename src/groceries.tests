@@ -75,6 +75,11 @@ test "a whole number and a fraction are their sum" {
   expect grams_of("1 1/2% milk") == grams_of("milk")
 }
 
+test "the fraction slash is a slash" {
+  expect grams_of("1\u{2044}4 lb ham") == 113.5
+  expect grams_of("1 1\u{2044}2 lb mince") == 681.0
+}
+
 test "a fraction isn't added to a number that isn't whole, or isn't next to it" {
   expect grams_of("3{each(" x ", " × ", "*")}{each("1/2", "½")} kg flour") == 1500.0
   expect grams_of("{each("3 (", "1-", "2.5 ")}{each("1/2", "½")} kg flour") == 500.0

@@ -12,6 +12,11 @@ test "an accent may be typed apart from its letter" {
   expect read("Cafe\u{301}").lines == read("Café").lines
 }
 
+test "the fraction slash is stitched as a slash, and kept for the pointer" {
+  written = "1\u{2044}2 Way Home"
+  expect each(name(written), read(written)) == Passage { ..read("1/2 Way Home"), written }
+}
+
 test "there has to be something to stitch" {
   expect read(each("", " ", " | ", "||\u{3000}\n")) fails :nothing_to_stitch
 }
