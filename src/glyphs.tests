@@ -42,7 +42,7 @@ test "curly quotes and long dashes are stitched as plain ones" {
 test "nothing else can be stitched" {
   for code in 0..0x3000 {
     c = Char.of(u32(code)) else continue
-    is_known = repertoire.contains("{c}") or "‘’‚‛“”„\u{201f}‒–—―".contains("{c}")
+    is_known = repertoire.contains("{c}") or "‘’‚‛“”„\u{201f}‒–—―\u{2044}".contains("{c}")
     expect (letter_for(c) is not none) == is_known
   }
 }

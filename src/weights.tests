@@ -18,7 +18,7 @@ const measures: List<Measure> = [
   Measure { grams: 3785, spellings: ["gal"] },
 ]
 
-type Notation = point | comma | thousandths | slash | glyph | spaced_glyph
+type Notation = point | comma | thousandths | slash | fraction_slash | glyph | spaced_glyph
 type Whole = Int where 0 <= it <= 2_000_000
 type Quarters = Int where 0 <= it <= 3
 type Packs = Int where 1 <= it <= 48
@@ -51,6 +51,8 @@ fn Measured.number_for(self, is_grouped: Bool) -> Text {
     :comma => "{whole},{25 * @quarters}"
     :thousandths => "{whole}{if is_grouped { "." } else { "," }}{250 * @quarters}"
     :slash => "{lead} {["1/4", "1/2", "3/4"][@quarters - 1]}"
+    :fraction_slash =>
+      "{lead} {["1", "1", "3"][@quarters - 1]}\u{2044}{["4", "2", "4"][@quarters - 1]}"
     :glyph => "{lead}{["¼", "½", "¾"][@quarters - 1]}"
     :spaced_glyph => "{lead} {["¼", "½", "¾"][@quarters - 1]}"
   }
@@ -251,7 +253,8 @@ test "a price at the end of a jumble of amounts and prices leaves its weight alo
 
 // Whether it starts with a fraction or a unit, which would join a number that's put before it.
 fn continues_number(text: Str) -> Bool {
-  ["1/4", "1/2", "3/4", "¼", "½", "¾"].any(fraction => text.starts_with(fraction))
+  typed = text.replace("\u{2044}", "/")
+  ["1/4", "1/2", "3/4", "¼", "½", "¾"].any(fraction => typed.starts_with(fraction))
     or measures.any(measure => measure.spellings.any(unit => "{text} ".starts_with("{unit} ")))
     or ["oz.", "ounce", "Ounces"].any(unit => text.starts_with(unit))
 }
@@ -323,4 +326,12 @@ test "any two words weigh the same with spaces around the slash or dots between 
         == listed_grams("{before}{left} {joint} {right}{after}")
     }
   }
+}
+
+test "an entry weighs the same with fraction slashes as with plain ones" (
+  amount: Measured,
+  price: Price,
+) {
+  entry = each("{amount.entry("rice")} {price.written()}", "500g/{amount.entry("rice").trim()}")
+  expect grams_of(entry.replace("/", "\u{2044}")) == grams_of(entry)
 }
