@@ -40,15 +40,17 @@ them, so a longer sampler scrolls in a browser. Point at any of your words to se
 them. These options change nothing in the scene.
 
 The lettering has printable ASCII, `£ € ¢ × ½ ¼ ¾`, and the Latin-1 letters from `À` to `ÿ`. Curly
-quotes and long dashes are stitched as plain ones. Any other character is a lozenge in the inventory,
-and is refused in a motto or signature. A motto or signature needs something to stitch, and may have
-up to 200 characters. An inventory takes up to 200 things, of up to 200 characters each.
+quotes, long dashes and the fraction slash are stitched as plain ones. Any other character is a
+lozenge in the inventory, and is refused in a motto or signature. A motto or signature needs
+something to stitch, and may have up to 200 characters. An inventory takes up to 200 things, of up to
+200 characters each.
 
 ## Amounts
 - The units are `mg`, `g`, `gr`, `kg`, `oz`, `lb`, `ml`, `cl`, `l`, `fl oz`, `pt` and `gal`, and most
   can be spelled out, as in `millilitres` and `fluid ounces`. A fluid ounce weighs an ounce.
 - Ounces straight after pounds add to them, so `1 lb 8 oz` is 678 g.
 - `½`, `¼`, `¾` and `1/2` are fractions. After a whole number they add to it, as in `1½` or `1 1/2`.
+  The fraction slash, `⁄` (U+2044), is read as `/`.
 - Before a unit or `dozen`, `half a` and `half an` read as `½`. So does the `half` in `half dozen`.
 - Before `mg`, `g`, `gr`, `gram`, `ml`, `millilitre` or `milliliter`, a comma with exactly three
   digits after it groups thousands, so `1,500 g` is 1.5 kg. Any other comma in a number is a

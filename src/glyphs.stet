@@ -27,6 +27,7 @@ table plain(c: Char) -> Char {
   '\u{2018}'..='\u{201b}' => '\''
   '\u{201c}'..='\u{201f}' => '"'
   '\u{2012}'..='\u{2015}' => '-'
+  '\u{2044}'              => '/'
   else                    => c
 }
 

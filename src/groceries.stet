@@ -405,11 +405,14 @@ fn is_mark(word: Str) -> Bool { word.chars.all(c => class_of(c) == :mark) }
 // `attached` has the position of each word that has no space before it.
 data Entry { words: List<Text> = [], attached: Set<Int> = Set() }
 
+const fraction_slash = "\u{2044}"
+
 // Splits "2× 1½l Crème" into "2", "x", "1½", "l" and "creme". Each mark is a word of its own, which
 // is how "2-1/2" differs from "2 1/2".
 fn entry_of(item: Str) -> Entry {
+  plain = text_search.fold(item).replace("×", " x ").replace(fraction_slash, "/")
   var entry = Entry {}, previous = CharClass.space
-  for c in with_punctuation_spaced(text_search.fold(item).replace("×", " x ")).chars {
+  for c in with_punctuation_spaced(plain).chars {
     class = class_of(c)
     continues = class == previous or (previous == :numeral and class == :fraction)
     if class != :space {

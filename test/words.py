@@ -15,7 +15,7 @@ IMPULSE = "Melon (On Impulse)"
 
 
 def as_stitched(written):
-    plain = written.translate(str.maketrans("‘’“”–—", "''\"\"--"))
+    plain = written.translate(str.maketrans("‘’“”–—⁄", "''\"\"--/"))
     return "".join(c if c in REPERTOIRE + " " else LOZENGE for c in " ".join(plain.split()))
 
 
@@ -192,6 +192,19 @@ assert read_inventory(picture) == [
     ["1.0 kg Heaviest", "M&M's <big bag> 1049 g"],
     ["900 g", IMPULSE],
 ]
+
+
+def headings(picture):
+    return [group[0] for group in read_inventory(picture)]
+
+
+joined = ["2.5kg/5lb 8oz potatoes", "500g/1lb 2oz mince", "onions approx.3kg", "eggs x30...£5", ".5 kg flour"]
+assert headings(checked(joined, inventory=True)) == ["2.5 kg", "510 g", "3.0 kg Heaviest", "1.8 kg", "500 g", "900 g"]
+
+pasted = ["1⁄4 lb ham", "1 1⁄2 lb mince", "1⁄2 kg rice", "1 kg flour"]
+picture = checked(pasted, motto="1⁄2 Way Home", signed="7⁄1⁄2027", inventory=True)
+assert headings(picture) == ["114 g", "681 g", "500 g", "1.0 kg Heaviest", "900 g"]
+assert [read(picture, each) for each in passages(picture)] == [["1/2 Way Home"], ["7/1/2027"]]
 
 picture = checked(WEEKLY, motto="W" * 200)
 assert read(picture, passages(picture)[0]) == ["W" * 12] * 16 + ["W" * 8]
