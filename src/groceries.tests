@@ -137,6 +137,14 @@ test "a count that's given twice counts once" {
   expect grams_of(each("6 beers (6 x 330 ml)", "6 x 330 ml beer 6 pack")) == 1980.0
 }
 
+test "a dozen is one dozen, and multiplies nothing without an x" {
+  expect grams_of(each("12 eggs (a dozen)", "6 eggs or a dozen", "24 eggs (two dozen)")) == 720.0
+  expect grams_of(each("2 boxes of a dozen eggs", "eggs x6 £3 a dozen")) == 720.0
+  expect grams_of("half a dozen eggs or a dozen") == 360.0
+  expect grams_of("2{each(" x a ", " * a ", " x ", "-", " £3 ")}dozen eggs") == 1440.0
+  expect grams_of("eggs x6 £3 per {each("", "a ", "1 ")}dozen") == 360.0
+}
+
 test "a count with no x next to it leaves a measure alone" {
   expect grams_of(each("12 eggs 700g", "a dozen eggs 700g", "2 dozen eggs 700g")) == 700.0
   expect grams_of("80 tea bags 250 g") == 250.0
