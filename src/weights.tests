@@ -143,6 +143,17 @@ test "a measure is multiplied by the count that's next to an x, and by no other"
   expect grams_of(several).is_near(grams, 1e-9 * grams)
 }
 
+test "of two counts with no x, the later is used, unless the earlier is in dozens" (
+  earlier: Count,
+  later: Count,
+) {
+  (first, second) = (earlier.written(), later.written())
+  entry =
+    each("{first} eggs ({second})", "{first} boxes of {second} eggs", "eggs {first}, {second}")
+  used = if earlier is :plain(_) { later } else { earlier }
+  expect grams_of(entry) == 60.0 * used.size()
+}
+
 test "any two numbers weigh the same with a * between them as with an x" (
   times: Whole,
   amount: Measured,
@@ -334,4 +345,20 @@ test "an entry weighs the same with fraction slashes as with plain ones" (
 ) {
   entry = each("{amount.entry("rice")} {price.written()}", "500g/{amount.entry("rice").trim()}")
   expect grams_of(entry.replace("/", "\u{2044}")) == grams_of(entry)
+}
+
+test "a dozen weighs as 1 dozen does, wherever it is, and so does dozen after any other word" {
+  (before, after) =
+    each(("", " eggs"), ("6 eggs ", ""), ("2 x 330 ml ", " x3"), ("eggs x6 £3 ", ""))
+  for left in jumble {
+    for right in jumble {
+      counted = grams_of("{before}{left} fresh 1 dozen {right}{after}")
+      expect grams_of("{before}{left} fresh dozen {right}{after}") == counted
+
+      // "half a dozen" is six, and in "€ 1" the 1 is a price.
+      if left is "half" | "€" { continue }
+      expect grams_of("{before}{left} a dozen {right}{after}")
+        == grams_of("{before}{left} 1 dozen {right}{after}")
+    }
+  }
 }
