@@ -1,11 +1,9 @@
 # Notes
 
 ## Open questions
-- **Is a bag of more than 5 kg "everyday shopping"?** It's taken not to be, so a handle stops
-  stretching at 5 kg, and every heavier bag's drop is 50 longer than an empty one's. At 10 a kilo, a
-  bag of 8 kg on the knee could touch the ground (rule 2). No lighter bag may have a longer handle
-  than the biggest (rule 14), and with 50 that one clears the ground by only 11. To stretch further,
-  the person would have to hold the bags higher, or the limit would have to vary between samplers.
+- **Should `½ a dozen eggs` and `1/2 a dozen eggs` be six?** They're twelve, since `a dozen` weighs
+  as `1 dozen` does, and the owner's exceptions are only `half a dozen`, `half dozen` and a price per
+  dozen. A shopper would mean six.
 
 ## What must always hold
 1. Everything on my list is carried, from the first moment to the last.
@@ -48,6 +46,8 @@
   (6 x 330 ml)" is six bottles.
 - Brackets and other marks don't part a count from its `x`, so "(24) x 330 ml" is 24 cans. "2 dozen"
   and "a dozen" are each one count.
+- Nor do marks or a price part `dozen` from its number, so "2-dozen" and "2 £3 dozen" are 24.
+  "£3 per a dozen" is a price, as "£3 per 1 dozen" is.
 - Of two measures, the later one is used. Ounces add to pounds only with nothing but a space or a
   full stop between, and fluid ounces never do. So "1 lb (16 oz)" is 16 oz.
 - An entry has a unit only if a number comes before it, so "200 napkins size L" has none.

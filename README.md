@@ -52,6 +52,8 @@ something to stitch, and may have up to 200 characters. An inventory takes up to
 - `½`, `¼`, `¾` and `1/2` are fractions. After a whole number they add to it, as in `1½` or `1 1/2`.
   The fraction slash, `⁄` (U+2044), is read as `/`.
 - Before a unit or `dozen`, `half a` and `half an` read as `½`. So does the `half` in `half dozen`.
+- Any other `a dozen` reads as `1 dozen`, and so does `dozen` after any word but a number. So
+  `12 eggs (a dozen)` are twelve.
 - Before `mg`, `g`, `gr`, `gram`, `ml`, `millilitre` or `milliliter`, a comma with exactly three
   digits after it groups thousands, so `1,500 g` is 1.5 kg. Any other comma in a number is a
   decimal point.
@@ -83,8 +85,10 @@ something to stitch, and may have up to 200 characters. An inventory takes up to
 - A fraction next to a price's number goes with the price, so `melon £3 ½` is a whole melon,
   `eggs 6 ½p` has no count, and `£2 per 6 ½ kg flour` has no measure. Write `½ melon £3`,
   `6 eggs ½p` and `½ kg flour £2 per 6`.
-- `a dozen` after a price is a count, so `eggs x6 £3 a dozen` are 72 eggs. Write
+- `a dozen` after a price is a count, so `eggs x6 £3 a dozen` are twelve eggs. Write
   `eggs x6 £3 per dozen`.
+- `a dozen` takes the place of a number before it, so `2 boxes of a dozen eggs` and `½ a dozen eggs`
+  are twelve. Write `2 x a dozen eggs` and `half a dozen eggs`.
 - A sign with a space on both sides takes the number after it, so `2 € 6 eggs` are two eggs. Write
   `2€ 6 eggs`.
 - An `x` in a size multiplies too, so `frame 8 x 10` is 80 frames. Leave the size out.

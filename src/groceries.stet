@@ -70,7 +70,7 @@ pub fn grams_of(item: Str) -> F64 {
 
   // Prices go first, so that what's on either side of one reads as if it weren't there.
   unpriced = without_prices(entry_of(item))
-  marked = with_stars_read(with_fractions_joined(with_halves_read(unpriced)))
+  marked = with_stars_read(with_fractions_joined(with_dozens_numbered(with_halves_read(unpriced))))
   words = marked.filter(word => not is_mark(word))
   kind = kind_in(words)
   measure = measure_in(marked)
@@ -144,8 +144,8 @@ fn is_next_to_x(words: [Text], at: Size) -> Bool {
   last = if words.get(at + 1) is some("dozen") { at + 1 } else { at }
   var first = last
   if words[last] == "dozen" {
-    if is_figure(words.get(first - 1) else "") { first -= 1 }
-    if words.get(first - 1) is some("a") { first -= 1 }
+    first -= 1
+    if words.get(first - 1) is some("a") { first -= 1 }  // as in "a half dozen"
   }
 
   words.get(first - 1) is some("x") or words.get(last + 1) is some("x")
@@ -260,6 +260,7 @@ fn rate_end(words: [Text], from: Int) -> Int? {
 fn quantity_end(words: [Text], from: Int) -> Int? {
   at = past_marks(words, from)
   word = try words.get(at)
+  if is_a_dozen(words, at) { return unit_or_dozen_end(words, at + 1) }
   if not is_figure(word) { return unit_or_dozen_end(words, half_end(words, at) else at) }
   (_, after_slash) = word.cut_last('/')
   is_mixed = is_digits(ungrouped(after_slash else word)) and is_fraction(words.get(at + 1) else "")
@@ -323,6 +324,24 @@ fn half_end(words: [Text], at: Int) -> Int? {
     "a" | "an" if unit_or_dozen_end(words, next + 1) is not none => next + 1
     else => none
   }
+}
+
+// Gives every "dozen" a number of its own, so that it never takes an earlier count for one. That's
+// 1 in "a dozen", and after any other word.
+fn with_dozens_numbered(words: [Text]) -> List<Text> {
+  var numbered = List<Text>(), follows_figure = false
+  for at, written in words {
+    word = if is_a_dozen(words, at) { "1" } else { written[..] }
+    if word == "dozen" and not follows_figure { numbered.push("1") }
+    numbered.push(word)
+    if not is_mark(word) { follows_figure = is_figure(word) }
+  }
+
+  numbered
+}
+
+fn is_a_dozen(words: [Text], at: Int) -> Bool {
+  words.get(at) is some("a") and words.get(past_marks(words, at + 1)) is some("dozen")
 }
 
 // Makes an x of each * that's between two numbers.

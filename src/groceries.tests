@@ -226,7 +226,8 @@ test "an entry that meets a limit can be written another way" {
     ("melon £3 ½", 1800.0, "½ melon £3", 900.0),
     ("eggs 6 ½p", 400.0, "6 eggs ½p", 360.0),
     ("£2 per 6 ½ kg flour", 1000.0, "½ kg flour £2 per 6", 500.0),
-    ("eggs x6 £3 a dozen", 4320.0, "eggs x6 £3 per dozen", 360.0),
+    ("eggs x6 £3 a dozen", 720.0, "eggs x6 £3 per dozen", 360.0),
+    ("½ a dozen eggs", 720.0, "half a dozen eggs", 360.0),
     ("2 € 6 eggs", 120.0, "2€ 6 eggs", 360.0),
     ("1-1/2 lb", 227.0, "1 1/2 lb", 681.0),
     ("⅓ kg", 500.0, "1/3 kg", 1000.0 / 3.0),

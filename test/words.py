@@ -201,6 +201,9 @@ def headings(picture):
 joined = ["2.5kg/5lb 8oz potatoes", "500g/1lb 2oz mince", "onions approx.3kg", "eggs x30...£5", ".5 kg flour"]
 assert headings(checked(joined, inventory=True)) == ["2.5 kg", "510 g", "3.0 kg Heaviest", "1.8 kg", "500 g", "900 g"]
 
+dozens = ["12 eggs (a dozen)", "half a dozen eggs or a dozen", "a dozen eggs x2", "2 boxes of a dozen eggs", "5 kg potatoes"]
+assert headings(checked(dozens, inventory=True)) == ["720 g", "360 g", "1.4 kg", "720 g", "5.0 kg Heaviest", "900 g"]
+
 pasted = ["1⁄4 lb ham", "1 1⁄2 lb mince", "1⁄2 kg rice", "1 kg flour"]
 picture = checked(pasted, motto="1⁄2 Way Home", signed="7⁄1⁄2027", inventory=True)
 assert headings(picture) == ["114 g", "681 g", "500 g", "1.0 kg Heaviest", "900 g"]
