@@ -46,8 +46,8 @@
   (6 x 330 ml)" is six bottles.
 - Brackets and other marks don't part a count from its `x`, so "(24) x 330 ml" is 24 cans. "2 dozen"
   and "a dozen" are each one count.
-- Nor do marks or a price part `dozen` from its number, so "2-dozen" and "2 £3 dozen" are 24.
-  "£3 per a dozen" is a price, as "£3 per 1 dozen" is.
+- Nor do marks, dots or a price part `dozen` from its number, so "2-dozen" and "2 £3 dozen" are 24.
+  A slash does, so "eggs 3.50/dozen" are twelve. "£3 per a dozen" is a price, as "£3 per 1 dozen" is.
 - Of two measures, the later one is used. Ounces add to pounds only with nothing but a space or a
   full stop between, and fluid ounces never do. So "1 lb (16 oz)" is 16 oz.
 - An entry has a unit only if a number comes before it, so "200 napkins size L" has none.

@@ -334,7 +334,8 @@ fn with_dozens_numbered(words: [Text]) -> List<Text> {
     word = if is_a_dozen(words, at) { "1" } else { written[..] }
     if word == "dozen" and not follows_figure { numbered.push("1") }
     numbered.push(word)
-    if not is_mark(word) { follows_figure = is_figure(word) }
+    is_punctuation = is_mark(word) or word.chars.all(c => c is '.' | ',')
+    if not is_punctuation { follows_figure = is_figure(word) }
   }
 
   numbered

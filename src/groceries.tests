@@ -141,7 +141,8 @@ test "a dozen is one dozen, and multiplies nothing without an x" {
   expect grams_of(each("12 eggs (a dozen)", "6 eggs or a dozen", "24 eggs (two dozen)")) == 720.0
   expect grams_of(each("2 boxes of a dozen eggs", "eggs x6 £3 a dozen")) == 720.0
   expect grams_of("half a dozen eggs or a dozen") == 360.0
-  expect grams_of("2{each(" x a ", " * a ", " x ", "-", " £3 ")}dozen eggs") == 1440.0
+  expect grams_of("2{each(" x a ", " * a ", " x ", "-", "...", " £3 ")}dozen eggs") == 1440.0
+  expect grams_of("eggs 3.50/dozen") == 720.0
   expect grams_of("eggs x6 £3 per {each("", "a ", "1 ")}dozen") == 360.0
 }
 
