@@ -94,6 +94,15 @@ something to stitch, and may have up to 200 characters. An inventory takes up to
 - An `x` in a size multiplies too, so `frame 8 x 10` is 80 frames. Leave the size out.
 - `1-1/2` and `⅓` aren't read as such: `1-1/2 lb` is ½ lb, and `⅓ kg` is no amount. Write `1 1/2 lb`
   and `1/3 kg`.
+- A number in a name is a count, so `V8 juice` is eight juices. Leave the number out.
+- Half of a price range is a count, so `wine £8-10` is ten bottles. Write `wine £8-£10`.
+- A unit with `es` after it is that unit, so `2 Gales honey` is two gallons. Write `2 Gale's honey`.
+- Only `9.` and `9)` are numbering, so `9 - milk` is nine milks. Write `9. milk`.
+- Only pounds and ounces add up, so `1 kg 500 g flour` is 500 g. Write `1.5 kg flour`.
+- Numbers in words aren't read, so `two dozen eggs` are twelve. Write `2 dozen eggs`.
+- A comma separates things, so `flour, 2 kg` is flour and a 2 kg parcel. Write `flour 2 kg`.
+- A comma between digits doesn't, so `eggs 6,2 leeks` is one thing, 6.2 leeks. Write
+  `eggs 6, 2 leeks`.
 - `honey dew melon` is a jar, because of the word `honey`.
 - `，` and `、` don't separate things.
 - Printing with `>> list.txt` adds the sampler to your list. Only `--out` looks before it writes.

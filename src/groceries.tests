@@ -231,6 +231,11 @@ test "an entry that meets a limit can be written another way" {
     ("½ a dozen eggs", 720.0, "half a dozen eggs", 360.0),
     ("2 € 6 eggs", 120.0, "2€ 6 eggs", 360.0),
     ("1-1/2 lb", 227.0, "1 1/2 lb", 681.0),
+    ("V8 juice", 8240.0, "juice", 1030.0),
+    ("wine £8-10", 12_500.0, "wine £8-£10", 1250.0),
+    ("2 Gales honey", 7570.0, "2 Gale's honey", 900.0),
+    ("1 kg 500 g flour", 500.0, "1.5 kg flour", 1500.0),
+    ("two dozen eggs", 720.0, "2 dozen eggs", 1440.0),
     ("⅓ kg", 500.0, "1/3 kg", 1000.0 / 3.0),
   )
 

@@ -362,3 +362,14 @@ test "a dozen weighs as 1 dozen does, wherever it is, and so does dozen after an
     }
   }
 }
+
+test "the limits that README.md gives for numbering and commas" {
+  (list, grams) = each(
+    ("9 - milk; 9. milk", [9270.0, 1030.0]),
+    ("flour, 2 kg", [1000.0, 2000.0]),
+    ("eggs 6,2 leeks; flour 2 kg", [1240.0, 2000.0]),
+    ("eggs 6, 2 leeks", [360.0, 400.0]),
+  )
+
+  expect shopping.parse(list).map(item => grams_of(item)) == grams
+}
