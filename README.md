@@ -133,20 +133,20 @@ rightly, and that the SVG shows what they worked out, is only tested.
 - **Wrapping.** Breaking words into lines keeps every letter, in order, and splits no word that fits
   on a line of its own. No line is wider than the room it's given. Turning your text into those
   letters is only tested.
-- **Saving.** The program writes no file but the one `--out`. It writes over an ordinary file only
-  after finding that it's empty or begins with `<svg`. Another program could still change that file
-  while the sampler is being stitched. That a sampler does get saved is only tested.
+- **Saving.** The program saves at most one file, and replaces an ordinary one only after finding
+  that it's empty or begins with `<svg`. Another program could still change that file while the
+  sampler is being stitched. That the sampler does get saved at `--out` is only tested.
 
 ## What's only tested
-That nothing panics, that a list isn't saved over by its own sampler, that bullets and spare spaces are really
-removed, that the loose thing is a melon, how an entry is weighed, that a price doesn't change a
-weight, that freeing the left hand uses an elbow, the knee, the neck and the teeth, that different
-lists and seeds give different orders (two may match by chance), that every act and scene is played,
-what's refused, that a sampler without the three options stays the same to the byte (for six seeds),
-and everything about how the plan is acted out and drawn.
+That nothing panics, that a list isn't saved over by its own sampler, that bullets and spare spaces
+are really removed, that the loose thing is a melon, how an entry is weighed, that a price doesn't
+change a weight, that freeing the left hand uses an elbow, the knee, the neck and the teeth, that
+different lists and seeds give different orders (two may match by chance), that every act and scene
+is played, what's refused, that a sampler without the three options stays the same to the byte (for
+six seeds), and everything about how the plan is acted out and drawn.
 
 Drawn seeds check these on the frames:
-- No bag touches the frame or the ground, however heavy it is, and nor does the room for its things.
+- No bag touches the frame or the ground, however heavy it is, and nor does a box around its things.
 - Every handle is on an arm, a hand, the raised knee, the neck or the mouth. It changes support only
   where two touch, or by sliding down a forearm.
 - The pocket, the key and the melon come in the right order. The melon never leaves the arm, and no
