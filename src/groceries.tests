@@ -47,6 +47,19 @@ test "any other half is no amount" {
   expect grams_of(each("half a melon", "half melon", "half kilo melon", "melon half a")) == 1800.0
 }
 
+test "an a between a fraction and its unit or dozen changes nothing" {
+  (entry, grams) = each(
+    ("1/2 a dozen eggs", 360.0),
+    ("¼ of a dozen eggs", 180.0),
+    ("half of a dozen eggs", 360.0),
+    ("1/2 a gallon milk", 1892.5),
+    ("1/4 of a pound of ham", 113.5),
+    ("1 lb ½ an ounce yeast", 468.0),
+  )
+
+  expect grams_of(entry) == grams
+}
+
 test "ounces straight after pounds add to them" {
   expect grams_of("{each("1 lb 8 oz", "1lb8oz", "1 lb. 8 oz.", "1-lb 8-oz")} mince") == 678.0
   expect grams_of(each("2 x 1 lb 8 oz mince", "3 packs mince 1 lb 8 oz x2")) == 1356.0
@@ -202,6 +215,11 @@ test "what a price is per is part of the price" {
   expect grams_of("apples x6 {each("£2", "99p", "2 €", "3€50", "£2 1/2")} {rate}") == 960.0
   expect grams_of("wine £3 1/2 {each("per litre", "£4/l")}") == grams_of("wine")
   expect grams_of("eggs x6 £3 1/2{each("/dozen", "/ 100 g", "/1 1/2 kg")}") == 360.0
+}
+
+test "a price can be per a fraction of a unit or a dozen" {
+  expect grams_of("eggs x4 £2 per 1/2 a dozen") == 240.0
+  expect grams_of("apples x6 £2 per ½ a kilo") == 960.0
 }
 
 test "a price is per one thing, and only a price is" {
