@@ -169,10 +169,57 @@ test "no later number takes away from dozens" (dozens: Packs, number: Whole) {
 }
 
 test "half of any unit, or of a dozen, weighs as ½ of it does" (amount: Measured) {
-  half = each("half a", "Half an", "half-a")
+  half = each("half a", "Half an", "half-a", "half of a", "Half-of-an")
   unit = each(amount.unit_name(), "dozen")
   (before, after) = each(("", " eggs"), ("eggs ", ""), ("3 x ", " eggs"), ("3 eggs ", " x2"))
   expect grams_of("{before}{half} {unit}{after}") == grams_of("{before}½ {unit}{after}")
+}
+
+type Part = quarter | half | three_quarters | slashed(Packs, Packs) | pasted(Packs, Packs)
+
+// Such as "¾", "1½" or "2 5/8".
+data Fraction { whole: Packs?, part: Part, is_spaced: Bool }
+
+fn Fraction.size(self) -> F64 {
+  F64(@whole else 0) + match @part {
+    :quarter => 0.25
+    :half => 0.5
+    :three_quarters => 0.75
+    :slashed(above, below) | :pasted(above, below) => F64(above) / F64(below)
+  }
+}
+
+fn Fraction.written(self) -> Text {
+  gap = if @is_spaced { " " } else { "" }
+  part = match @part {
+    :quarter => "{gap}¼"
+    :half => "{gap}½"
+    :three_quarters => "{gap}¾"
+    :slashed(above, below) => " {above}/{below}"
+    :pasted(above, below) => " {above}\u{2044}{below}"
+  }
+
+  if @whole is some(whole) { "{whole}{part}" } else { part.trim() }
+}
+
+// What a shopper might put between a fraction and its unit.
+const articles: List<Text> = [" a ", " an ", " of a ", " OF AN ", "-of-a-", "a "]
+
+test "a fraction of a unit or a dozen weighs that much of one" (
+  fraction: Fraction,
+  amount: Measured,
+) {
+  (unit, one) = each((amount.unit_name(), amount.measure().grams), ("dozen", 720.0))
+  written = "{fraction.written()}{each(articles)}{unit}"
+  (entry, times) = each(
+    ("{written} of eggs", 1),
+    ("6 eggs ({written})", 1),
+    ("{amount.packs} x {written} eggs", amount.packs),
+    ("eggs {written} x{amount.packs}", amount.packs),
+  )
+
+  grams = F64(times) * fraction.size() * one
+  expect listed_grams(entry).is_near(grams, 1e-9 * grams)
 }
 
 // Such as "1 lb 8 oz".
@@ -262,16 +309,17 @@ test "a price at the end of a jumble of amounts and prices leaves its weight alo
   expect grams_of("{entry} {price.written()}") == grams_of(entry)
 }
 
-// Whether it starts with a fraction or a unit, which would join a number that's put before it.
+// Whether it starts with a fraction, a unit or "dozen", which would join a number before it.
 fn continues_number(text: Str) -> Bool {
   typed = text.replace("\u{2044}", "/")
   ["1/4", "1/2", "3/4", "¼", "½", "¾"].any(fraction => typed.starts_with(fraction))
     or measures.any(measure => measure.spellings.any(unit => "{text} ".starts_with("{unit} ")))
-    or ["oz.", "ounce", "Ounces"].any(unit => text.starts_with(unit))
+    or ["oz.", "ounce", "Ounces", "dozen"].any(unit => text.starts_with(unit))
 }
 
 test "a price between any two words leaves an entry's weight alone" (
   amount: Measured,
+  fraction: Fraction,
   price: Price,
 ) {
   entry = each(
@@ -281,6 +329,9 @@ test "a price between any two words leaves an entry's weight alone" (
     "2 * 6 eggs",
     "2 lb 8 oz mince",
     "half a {amount.unit_name()} flour",
+    "half of a dozen eggs",
+    "{fraction.written()} a {amount.unit_name()} flour",
+    "eggs {fraction.written()} of a dozen",
   )
 
   words = entry.words().list()
@@ -295,6 +346,23 @@ test "a price between any two words leaves an entry's weight alone" (
 
     expect grams_of("{before} {price.written()} {after}") == grams_of(entry)
   }
+}
+
+test "a price that's per a fraction of a unit or a dozen is no amount" (
+  price: Price,
+  fraction: Fraction,
+  amount: Measured,
+) {
+  per =
+    "{each(fraction.written(), "half")}{each(" a ", " of an ")}{each(amount.unit_name(), "dozen")}"
+  priced = "{price.sum()}{each(" per ", "/")}{per}"
+  expect grams_of("eggs x4 {priced}") == 240.0 and grams_of("{priced} 4 eggs") == 240.0
+}
+
+test "a fraction in a price's own number isn't one of the dozen that follows" (fraction: Fraction) {
+  number = fraction.written()
+  price = each("{number}€", "{number} €", "{number}p", "£{number.replace(" ", "")}", "£3 1/2/4")
+  expect grams_of("eggs {each("", "x6 ")}{price}{each(" a ", " of a ")}dozen") == 720.0
 }
 
 // What a shopper might put between the parts of an entry, with no spaces.
@@ -359,6 +427,18 @@ test "a dozen weighs as 1 dozen does, wherever it is, and so does dozen after an
       if left is "half" | "€" { continue }
       expect grams_of("{before}{left} a dozen {right}{after}")
         == grams_of("{before}{left} 1 dozen {right}{after}")
+    }
+  }
+}
+
+test "an entry weighs as it would with no a between its fraction and its unit or dozen" {
+  (fraction, article, unit) = each(("1/2", "a", "dozen"), ("½", "of an", "ounce"))
+  before = each("", "eggs x6 £3 ", "eggs x6 £3 per ")
+  for left in jumble {
+    if left == "€" { continue }  // In "€ 1/2", the fraction is a price.
+    for right in jumble {
+      expect grams_of("{before}{left} {fraction} {article} {unit} {right} eggs")
+        == grams_of("{before}{left} {fraction} {unit} {right} eggs")
     }
   }
 }
