@@ -1,9 +1,9 @@
 # Notes
 
 ## Open questions
-- **Should `½ a dozen eggs` and `1/2 a dozen eggs` be six?** They're twelve, since `a dozen` weighs
-  as `1 dozen` does, and the owner's exceptions are only `half a dozen`, `half dozen` and a price per
-  dozen. A shopper would mean six.
+- **Should `melon ½ £2 a kilo` be half a melon?** It's 500 g, as `melon ½ a kilo` is, since adding a
+  price never changes a weight (rule 9). Half a melon would need a new exception to that rule, or
+  `£2 a kilo` to be read as a price.
 
 ## What must always hold
 1. Everything on my list is carried, from the first moment to the last.
@@ -48,6 +48,10 @@
   and "a dozen" are each one count.
 - Nor do marks, dots or a price part `dozen` from its number, so "2-dozen" and "2 £3 dozen" are 24.
   A slash does, so "eggs 3.50/dozen" are twelve. "£3 per a dozen" is a price, as "£3 per 1 dozen" is.
+- What doesn't part a fraction from its unit or `dozen` doesn't part it from an `a` or `of a` before
+  them. So "1/2 (a dozen)" and "eggs ½ £3 a dozen" are six. But the `*` of "1/2 * a dozen" is an `x`.
+- A price that's per a fraction takes an "a dozen" or "a kilo" that comes next, as one that's per any
+  number takes a unit. So "£2 per ½ a dozen eggs" has no count.
 - Of two measures, the later one is used. Ounces add to pounds only with nothing but a space or a
   full stop between, and fluid ounces never do. So "1 lb (16 oz)" is 16 oz.
 - An entry has a unit only if a number comes before it, so "200 napkins size L" has none.
@@ -55,7 +59,8 @@
   "2 × 1/2 kg" is 1 kg, and "2 € (6 eggs)" is six eggs.
 - In "9 € 8€" and "9 € 99p", both numbers are prices. "£1.99p" is one price.
 - A fraction after a sign, a whole number and a space is part of the price only if no word comes
-  later, as in "wine £3 1/2", or it's per something. In "£3 1/2 kg flour" it's the amount.
+  later, as in "wine £3 1/2", or it's per something. In "£3 1/2 kg flour" it's the amount, and
+  "eggs £3 1/2 a dozen" are six.
 - Brackets and other marks don't part a price from what it's per, as in "£2 (per 100 g)" and
   "$5 per 5-lb bag".
 - Whatever is stitched as eggs, fruit or a vegetable is counted as that, even "20 apple pies". So are

@@ -51,7 +51,10 @@ something to stitch, and may have up to 200 characters. An inventory takes up to
 - Ounces straight after pounds add to them, so `1 lb 8 oz` is 678 g.
 - `½`, `¼`, `¾` and `1/2` are fractions. After a whole number they add to it, as in `1½` or `1 1/2`.
   The fraction slash, `⁄` (U+2044), is read as `/`.
-- Before a unit or `dozen`, `half a` and `half an` read as `½`. So does the `half` in `half dozen`.
+- With `a`, `an`, `of a` or `of an` between a fraction and a unit or `dozen`, an entry weighs as it
+  would without those words. So `1/2 a dozen eggs` are six, and `1/4 of a pound of ham` is 114 g.
+- Before a unit or `dozen`, `half a`, `half an`, `half of a` and `half of an` read as `½`. So does
+  the `half` in `half dozen`.
 - Any other `a dozen` reads as `1 dozen`, and so does `dozen` after any word but a number. So
   `12 eggs (a dozen)` are twelve.
 - Before `mg`, `g`, `gr`, `gram`, `ml`, `millilitre` or `milliliter`, a comma with exactly three
@@ -69,7 +72,9 @@ something to stitch, and may have up to 200 characters. An inventory takes up to
   it, as in `99p`. `3€50` is one price. A sign takes the number after it, unless there's none, or it
   touches only the one before, so `2€ 6 eggs` are six.
 - After a price and `per` or `/`, one number, one unit or `dozen`, or a number with its unit or
-  `dozen`, is part of the price, as in `£3/dozen` and `£2 per 100 g`.
+  `dozen`, is part of the price, as in `£3/dozen`, `£2 per 100 g` and `£2 per 1/2 a dozen`.
+- A fraction that's part of a price's own number stays with the price, so `eggs £3½ a dozen` are
+  twelve.
 - **In an entry with no unit, a number above 12 counts only eggs, fruit and vegetables.** So `30 eggs`
   are thirty eggs, but `80 tea bags` weigh the same as `tea bags`. There, dozens always count.
 
@@ -87,8 +92,8 @@ something to stitch, and may have up to 200 characters. An inventory takes up to
   `6 eggs ½p` and `½ kg flour £2 per 6`.
 - `a dozen` after a price is a count, so `eggs x6 £3 a dozen` are twelve eggs. Write
   `eggs x6 £3 per dozen`.
-- `a dozen` takes the place of a number before it, so `2 boxes of a dozen eggs` and `½ a dozen eggs`
-  are twelve. Write `2 x a dozen eggs` and `half a dozen eggs`.
+- `a dozen` takes the place of a count before it, so `2 boxes of a dozen eggs` are twelve. Write
+  `2 x a dozen eggs`.
 - A sign with a space on both sides takes the number after it, so `2 € 6 eggs` are two eggs. Write
   `2€ 6 eggs`.
 - An `x` in a size multiplies too, so `frame 8 x 10` is 80 frames. Leave the size out.

@@ -70,7 +70,8 @@ pub fn grams_of(item: Str) -> F64 {
 
   // Prices go first, so that what's on either side of one reads as if it weren't there.
   unpriced = without_prices(entry_of(item))
-  marked = with_stars_read(with_fractions_joined(with_dozens_numbered(with_halves_read(unpriced))))
+  plain = with_halves_read(without_articles(unpriced))
+  marked = with_stars_read(with_fractions_joined(with_dozens_numbered(plain)))
   words = marked.filter(word => not is_mark(word))
   kind = kind_in(words)
   measure = measure_in(marked)
@@ -244,10 +245,12 @@ fn number_start(words: [Text], end: Int) -> Int {
 fn price_end(words: [Text], sum_end: Int) -> Int {
   if rate_end(words, sum_end) is some(end) { return end }
 
-  // A slash between digits is part of their word, as in "£2/100g".
+  // A slash between digits is part of their word, as in "£2/100g". The first slash of
+  // "£3 1/2/100g" is the sum's own.
   last = words.get(sum_end - 1) else ""
-  if not last.has('/') { return sum_end }
-  quantity_end(words, sum_end - 1) else sum_end
+  has_fraction = is_figure(words.get(sum_end - 2) else "")
+  (_, per) = if has_fraction { last.cut_last('/') } else { last.cut('/') }
+  if per is some(number) { counted_quantity_end(words, sum_end - 1, number) } else { sum_end }
 }
 
 // Where a "per 100 g" or a "/dozen" ends, if one starts at `from`.
@@ -262,10 +265,25 @@ fn quantity_end(words: [Text], from: Int) -> Int? {
   word = try words.get(at)
   if is_a_dozen(words, at) { return unit_or_dozen_end(words, at + 1) }
   if not is_figure(word) { return unit_or_dozen_end(words, half_end(words, at) else at) }
-  (_, after_slash) = word.cut_last('/')
-  is_mixed = is_digits(ungrouped(after_slash else word)) and is_fraction(words.get(at + 1) else "")
+  counted_quantity_end(words, at, word)
+}
+
+// The same, for one that starts with `number`, which is all or the end of the word at `at`.
+fn counted_quantity_end(words: [Text], at: Int, number: Str) -> Int {
+  (_, after_slash) = number.cut_last('/')
+  is_mixed =
+    is_digits(ungrouped(after_slash else number)) and is_fraction(words.get(at + 1) else "")
   end = if is_mixed { at + 2 } else { at + 1 }
-  unit_or_dozen_end(words, end) else end
+  has_fraction = is_mixed or ends_in_fraction(number)
+  article = if has_fraction { article_end(words, past_marks(words, end)) } else { none }
+  unit_or_dozen_end(words, article else end) else end
+}
+
+// Where the "a", "an", "of a" or "of an" at `from` ends, if a unit or "dozen" comes next.
+fn article_end(words: [Text], from: Int) -> Int? {
+  at = if words.get(from) is some("of") { past_marks(words, from + 1) } else { from }
+  if words.get(at) is not some("a" | "an") { return none }
+  if unit_or_dozen_end(words, at + 1) is none { none } else { at + 1 }
 }
 
 fn unit_or_dozen_end(words: [Text], from: Int) -> Int? {
@@ -304,6 +322,23 @@ fn ungrouped(figure: Str) -> Text {
   plain
 }
 
+// Makes "1/2 dozen" of "1/2 a dozen", and "¼ pound" of "¼ of a pound".
+fn without_articles(words: [Text]) -> List<Text> {
+  var rest = List<Text>(), kept_from = 0
+  for at, word in words {
+    if not ends_in_fraction(word) { continue }
+    if words.get(at + 1) is some("*") and is_a_dozen(words, at + 2) { continue }  // That's an x.
+    var start = at + 1
+    while words.get(start) is some(next) and is_punctuation(next) { start += 1 }
+    end = article_end(words, start) else continue
+    rest.extend(words[kept_from..start])
+    kept_from = end
+  }
+
+  rest.extend(words[kept_from..])
+  rest
+}
+
 fn with_halves_read(words: [Text]) -> List<Text> {
   var rest = List<Text>(), at = 0
   while at < words.size {
@@ -315,15 +350,11 @@ fn with_halves_read(words: [Text]) -> List<Text> {
   rest
 }
 
-// Where the words end that stand for ½ in "half a kilo", "half an ounce" or "half dozen".
+// Where the words end that stand for ½ in "half a kilo", "half of an ounce" or "half dozen".
 fn half_end(words: [Text], at: Int) -> Int? {
   if words.get(at) is not some("half") { return none }
   next = past_marks(words, at + 1)
-  match try words.get(next) {
-    "dozen" => next
-    "a" | "an" if unit_or_dozen_end(words, next + 1) is not none => next + 1
-    else => none
-  }
+  if words.get(next) is some("dozen") { next } else { article_end(words, next) }
 }
 
 // Gives every "dozen" a number of its own, so that it never takes an earlier count for one. That's
@@ -334,8 +365,7 @@ fn with_dozens_numbered(words: [Text]) -> List<Text> {
     word = if is_a_dozen(words, at) { "1" } else { written[..] }
     if word == "dozen" and not follows_figure { numbered.push("1") }
     numbered.push(word)
-    is_punctuation = is_mark(word) or word.chars.all(c => c is '.' | ',')
-    if not is_punctuation { follows_figure = is_figure(word) }
+    if not is_punctuation(word) { follows_figure = is_figure(word) }
   }
 
   numbered
@@ -375,6 +405,11 @@ fn is_fraction(word: Str) -> Bool {
   if word is "¼" | "½" | "¾" { return true }
   (above, some(below)) = word.cut('/') else return false
   is_digits(above) and is_digits(below.trim_suffix(".")) and number_in(word) is not none
+}
+
+// As "1/2" and "1½" do.
+fn ends_in_fraction(word: Str) -> Bool {
+  word.chars.last() is some('¼' | '½' | '¾') or is_fraction(word)
 }
 
 const digits = ascii_set("0123456789")
@@ -421,6 +456,7 @@ fn class_of(c: Char) -> CharClass {
 
 fn is_letters(word: Str) -> Bool { word.chars.all(c => class_of(c) == :letter) }
 fn is_mark(word: Str) -> Bool { word.chars.all(c => class_of(c) == :mark) }
+fn is_punctuation(word: Str) -> Bool { is_mark(word) or word.chars.all(c => c is '.' | ',') }
 
 // `attached` has the position of each word that has no space before it.
 data Entry { words: List<Text> = [], attached: Set<Int> = Set() }

@@ -60,6 +60,19 @@ test "an a between a fraction and its unit or dozen changes nothing" {
   expect grams_of(entry) == grams
 }
 
+test "marks and dots don't part a fraction from its a, but an x does" {
+  expect grams_of("{each("1/2 (a dozen)", "**½** a dozen", "½...a dozen", "½. A dozen")} eggs")
+    == 360.0
+  expect grams_of("1/2 {each("x", "*")} a dozen 330 ml beers") == 1980.0
+}
+
+test "an a that isn't between a fraction and a unit or dozen stays" {
+  expect grams_of(each("1/2 a loaf", "½ of a loaf")) == 350.0
+  expect grams_of("{each("0.5", "2 of", "⅓", "1/0", "½ box of", "½ a")} a dozen eggs") == 720.0
+  expect grams_of("2 a gallon milk") == grams_of("2 milk")
+  expect grams_of("half of a melon") == grams_of("melon")
+}
+
 test "ounces straight after pounds add to them" {
   expect grams_of("{each("1 lb 8 oz", "1lb8oz", "1 lb. 8 oz.", "1-lb 8-oz")} mince") == 678.0
   expect grams_of(each("2 x 1 lb 8 oz mince", "3 packs mince 1 lb 8 oz x2")) == 1356.0
@@ -222,6 +235,12 @@ test "a price can be per a fraction of a unit or a dozen" {
   expect grams_of("apples x6 £2 per ½ a kilo") == 960.0
 }
 
+test "a fraction goes with a dozen unless it's part of a price" {
+  expect grams_of(each("eggs £3½ a dozen", "eggs £1/2 a dozen", "eggs x4 £2 per 6 a dozen"))
+    == 720.0
+  expect grams_of(each("eggs £3 1/2 a dozen", "eggs ½ £3 a dozen", "eggs ½ £3½ a dozen")) == 360.0
+}
+
 test "a price is per one thing, and only a price is" {
   expect grams_of("{each("£2/kg", "£2 per 100 g", "£2 per 4", "£2 per bag")} 500 g rice") == 500.0
   expect grams_of("£2/£3 1/2 kg rice") == 500.0
@@ -246,7 +265,7 @@ test "an entry that meets a limit can be written another way" {
     ("eggs 6 ½p", 400.0, "6 eggs ½p", 360.0),
     ("£2 per 6 ½ kg flour", 1000.0, "½ kg flour £2 per 6", 500.0),
     ("eggs x6 £3 a dozen", 720.0, "eggs x6 £3 per dozen", 360.0),
-    ("½ a dozen eggs", 720.0, "half a dozen eggs", 360.0),
+    ("2 boxes of a dozen eggs", 720.0, "2 x a dozen eggs", 1440.0),
     ("2 € 6 eggs", 120.0, "2€ 6 eggs", 360.0),
     ("1-1/2 lb", 227.0, "1 1/2 lb", 681.0),
     ("V8 juice", 8240.0, "juice", 1030.0),

@@ -271,6 +271,12 @@ fn Rate.written(self) -> Text {
   }
 }
 
+fn Rate.is_bare_fraction(self) -> Bool {
+  @per == :number
+    and @amount.quarters > 0
+    and @amount.notation is not :point | :comma | :thousandths
+}
+
 data Price { tag: Tag, sign: Sign, whole: Whole, cents: u8?, has_comma: Bool, rate: Rate? }
 
 fn Price.written(self) -> Text { "{@sum()}{@rate?.written() else ""}" }
@@ -311,8 +317,8 @@ test "a price at the end of a jumble of amounts and prices leaves its weight alo
 
 // Whether it starts with a fraction, a unit or "dozen", which would join a number before it.
 fn continues_number(text: Str) -> Bool {
-  typed = text.replace("\u{2044}", "/")
-  ["1/4", "1/2", "3/4", "¼", "½", "¾"].any(fraction => typed.starts_with(fraction))
+  text.replace("\u{2044}", "/").cut(' ').0.has('/')
+    or ["¼", "½", "¾"].any(fraction => text.starts_with(fraction))
     or measures.any(measure => measure.spellings.any(unit => "{text} ".starts_with("{unit} ")))
     or ["oz.", "ounce", "Ounces", "dozen"].any(unit => text.starts_with(unit))
 }
@@ -343,6 +349,10 @@ test "a price between any two words leaves an entry's weight alone" (
     is_number_next = after.chars.first() is some('0'..='9' | '¼' | '½' | '¾')
     if price.tag == :spaced_sign_last and price.rate is none and is_number_next { continue }
     if price.rate?.per is some(:number) and continues_number(after) { continue }
+
+    // So is all of "£2 per ½ a kg".
+    is_article_next = after.starts_with("a ") or after.starts_with("of a ")
+    if price.rate is some(rate) and rate.is_bare_fraction() and is_article_next { continue }
 
     expect grams_of("{before} {price.written()} {after}") == grams_of(entry)
   }
@@ -415,7 +425,7 @@ test "an entry weighs the same with fraction slashes as with plain ones" (
   expect grams_of(entry.replace("/", "\u{2044}")) == grams_of(entry)
 }
 
-test "a dozen weighs as 1 dozen does, wherever it is, and so does dozen after any other word" {
+test "a dozen weighs as 1 dozen does, except after a fraction, and so does dozen after a word" {
   (before, after) =
     each(("", " eggs"), ("6 eggs ", ""), ("2 x 330 ml ", " x3"), ("eggs x6 £3 ", ""))
   for left in jumble {
@@ -425,8 +435,9 @@ test "a dozen weighs as 1 dozen does, wherever it is, and so does dozen after an
 
       // "half a dozen" is six, and in "€ 1" the 1 is a price.
       if left is "half" | "€" { continue }
+      dozen = if left is "1/2" | "½" | "1½" { "dozen" } else { "1 dozen" }
       expect grams_of("{before}{left} a dozen {right}{after}")
-        == grams_of("{before}{left} 1 dozen {right}{after}")
+        == grams_of("{before}{left} {dozen} {right}{after}")
     }
   }
 }

@@ -204,6 +204,27 @@ assert headings(checked(joined, inventory=True)) == ["2.5 kg", "510 g", "3.0 kg 
 dozens = ["12 eggs (a dozen)", "half a dozen eggs or a dozen", "a dozen eggs x2", "2 boxes of a dozen eggs", "5 kg potatoes"]
 assert headings(checked(dozens, inventory=True)) == ["720 g", "360 g", "1.4 kg", "720 g", "5.0 kg Heaviest", "900 g"]
 
+for items, expected in [
+    (["1/2 a dozen eggs", "500 g mince", "400 g melon"], ["360 g", "500 g Heaviest", "400 g"]),
+    (
+        ["½ a dozen eggs", "1⁄2 a dozen eggs", "¼ of a dozen eggs", "half of a dozen eggs", "1½ a dozen eggs"],
+        ["360 g", "360 g", "180 g", "360 g", "1.1 kg Heaviest", "900 g"],
+    ),
+    (
+        ["1/2 a gallon milk", "1/2 a kilo mince", "1/4 of a pound of ham", "½ an ounce yeast", "3/4 of a pint cream"],
+        ["1.9 kg Heaviest", "500 g", "114 g", "14 g", "426 g", "900 g"],
+    ),
+    (
+        ["eggs x4 £2 per 1/2 a dozen", "apples x6 £2 per ½ a kilo", "1/2 a dozen eggs £2", "2 x 1/2 a dozen eggs"],
+        ["240 g", "960 g Heaviest", "360 g", "720 g", "900 g"],
+    ),
+    (
+        ["12 eggs (a dozen)", "2 boxes of a dozen eggs", "eggs £3½ a dozen", "1/2 a loaf", "half a dozen eggs"],
+        ["720 g", "720 g", "720 g", "350 g", "360 g", "900 g Heaviest"],
+    ),
+]:
+    assert headings(checked(items, inventory=True)) == expected
+
 pasted = ["1⁄4 lb ham", "1 1⁄2 lb mince", "1⁄2 kg rice", "1 kg flour"]
 picture = checked(pasted, motto="1⁄2 Way Home", signed="7⁄1⁄2027", inventory=True)
 assert headings(picture) == ["114 g", "681 g", "500 g", "1.0 kg Heaviest", "900 g"]
