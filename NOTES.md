@@ -1,10 +1,5 @@
 # Notes
 
-## Open questions
-- **Should `melon ½ £2 a kilo` be half a melon?** It's 500 g, as `melon ½ a kilo` is, since adding a
-  price never changes a weight (rule 9). Half a melon would need a new exception to that rule, or
-  `£2 a kilo` to be read as a price.
-
 ## What must always hold
 1. Everything on my list is carried, from the first moment to the last.
 2. No bag, and nothing in one, ever touches the frame or the ground.
@@ -49,7 +44,8 @@
 - Nor do marks, dots or a price part `dozen` from its number, so "2-dozen" and "2 £3 dozen" are 24.
   A slash does, so "eggs 3.50/dozen" are twelve. "£3 per a dozen" is a price, as "£3 per 1 dozen" is.
 - What doesn't part a fraction from its unit or `dozen` doesn't part it from an `a` or `of a` before
-  them. So "1/2 (a dozen)" and "eggs ½ £3 a dozen" are six. But the `*` of "1/2 * a dozen" is an `x`.
+  them. So "1/2 (a dozen)" and "eggs ½ £3 a dozen" are six, and "melon ½ £2 a kilo" is 500 g. But
+  the `*` of "1/2 * a dozen" is an `x`.
 - A price that's per a fraction takes an "a dozen" or "a kilo" that comes next, as one that's per any
   number takes a unit. So "£2 per ½ a dozen eggs" has no count.
 - Of two measures, the later one is used. Ounces add to pounds only with nothing but a space or a
