@@ -241,6 +241,16 @@ test "a fraction goes with a dozen unless it's part of a price" {
   expect grams_of(each("eggs £3 1/2 a dozen", "eggs ½ £3 a dozen", "eggs ½ £3½ a dozen")) == 360.0
 }
 
+test "what a price is per stops at dots and before half, though an amount wouldn't" {
+  expect grams_of("eggs x4 £2 per ½...a dozen") == 720.0
+  expect grams_of("£2 per 2 half a kilo rice") == 500.0
+}
+
+test "what a price is per takes a * and a mixed number that starts after a slash" {
+  expect grams_of("eggs x4 £2 per ½ * a dozen") == 240.0
+  expect grams_of("eggs x4 {each("£2/1", "£1/2/1", "£2 per 3/1")} 1/2 kg") == 240.0
+}
+
 test "a price is per one thing, and only a price is" {
   expect grams_of("{each("£2/kg", "£2 per 100 g", "£2 per 4", "£2 per bag")} 500 g rice") == 500.0
   expect grams_of("£2/£3 1/2 kg rice") == 500.0

@@ -33,7 +33,11 @@ test "a list that can't be used is refused" with scenarios {
 }
 
 test "a failed save is reported" with scenarios {
-  with_tool(() => { expect run_command("list -o no/such/folder").exit_code == 3 })
+  with_tool(() => {
+    message = "the sampler wasn't written: \"gifts/sampler.svg\": no such file or folder"
+    expect run_command("list -o gifts/sampler.svg")
+      == CommandResult { ..refusal(message), exit_code: 3 }
+  })
 }
 
 test "the seed is 1 unless another is given" with scenarios {
@@ -99,6 +103,20 @@ test "too many things, or too long a thing, are refused only for an inventory" w
 
 fn not_a_sampler(name: Str) -> CommandResult {
   refusal("--out won't replace a file that doesn't begin with <svg: {name}")
+}
+
+test "the words are refused first, then the list, and then a file that isn't a sampler"
+    with scenarios {
+  drawing = "<?xml version='1.0'?>\n<svg/>\n"
+  with_tool(() => {
+    write_file("drawing.svg", drawing)
+    write_file("bullets", "- [ ]\n2.\n;,\n")
+    expect run_command("missing --signed '' --motto ' | ' -o drawing.svg")
+      == refusal("--motto has nothing to stitch")
+    expect run_command("bullets -o drawing.svg") == refusal("there's nothing on the list")
+    expect run_command("list -o drawing.svg") == not_a_sampler("drawing.svg")
+    expect read_file("drawing.svg") == drawing
+  })
 }
 
 test "an old sampler is replaced, but my list isn't when I swap the names or pipe it in"

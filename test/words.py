@@ -222,8 +222,29 @@ for items, expected in [
         ["12 eggs (a dozen)", "2 boxes of a dozen eggs", "eggs £3½ a dozen", "1/2 a loaf", "half a dozen eggs"],
         ["720 g", "720 g", "720 g", "350 g", "360 g", "900 g Heaviest"],
     ),
+    (
+        ["melon ½ £2 a kilo", "eggs £3 1/2 a dozen", "wine £3 1/2", "2 € (6 eggs)", "bananas £1.99p"],
+        ["360 g", "1.3 kg Heaviest", "360 g", "750 g", "500 g"],
+    ),
+    (
+        ["12 eggs (2 x 6)", "6 x 330 ml beer (6 x 330 ml)", "1 lb (16 oz) mince", "20 plums", "2% milk"],
+        ["720 g", "2.0 kg", "448 g", "5.0 kg Heaviest", "1.0 kg", "900 g"],
+    ),
 ]:
     assert headings(checked(items, inventory=True)) == expected
+
+assert read_inventory(checked(["2 kg melon; 2 kg watermelon; tinned tomatoes"], inventory=True)) == [
+    ["2.0 kg", "2 kg watermelon"],
+    ["420 g", "tinned tomatoes"],
+    ["2.0 kg Heaviest", "2 kg melon"],
+]
+
+assert read_inventory(checked(["1. milk\r", "- [x] 6 eggs\r", "\r", "• 3) jam\r", ""], inventory=True)) == [
+    ["1.0 kg Heaviest", "milk"],
+    ["360 g", "6 eggs"],
+    ["450 g", "jam"],
+    ["900 g", IMPULSE],
+]
 
 pasted = ["1⁄4 lb ham", "1 1⁄2 lb mince", "1⁄2 kg rice", "1 kg flour"]
 picture = checked(pasted, motto="1⁄2 Way Home", signed="7⁄1⁄2027", inventory=True)
