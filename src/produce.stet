@@ -3,7 +3,8 @@ import fnv
 import markup
 import random
 import ./geometry { Point, at }
-import ./groceries { Kind }
+import ./groceries
+import ./groceries/kinds { Kind }
 import ./stitches { Floss, backstitch, block, french_knot, outline, oval, points, satin, symmetric }
 import ./svg
 

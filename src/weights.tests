@@ -1,5 +1,6 @@
 // These tests draw amounts, write them down as a shopper might, and have them read back.
-import ./groceries { Kind, grams_of }
+import ./groceries { grams_of }
+import ./groceries/kinds { Kind }
 import ./packing
 import ./shopping
 
