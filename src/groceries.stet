@@ -2,9 +2,7 @@
 import ./groceries/counts { count_in }
 import ./groceries/kinds { Kind, is_sold_singly, kind_in }
 import ./groceries/measures { measure_in }
-import ./groceries/numbers {
-  with_dozens_numbered, with_fractions_joined, with_halves_read, with_stars_read, without_articles,
-}
+import ./groceries/numbers { in_figures }
 import ./groceries/prices { without_prices }
 import ./groceries/splitting { entry_of, is_mark }
 
@@ -15,10 +13,12 @@ pub fn grams_of(item: Str) -> F64 {
   // So it's never NaN, which would be neither heavier nor lighter than anything.
   claim result >= 0.0
 
-  // Prices go first, so that what's on either side of one reads as if it weren't there.
-  unpriced = without_prices(entry_of(item))
-  plain = with_halves_read(without_articles(unpriced))
-  marked = with_stars_read(with_fractions_joined(with_dozens_numbered(plain)))
+  // Prices go first. Then what's on either side of one reads as if it weren't there, and a price's
+  // own fraction can't take the "a dozen" after it.
+  marked = in_figures(without_prices(entry_of(item)))
+
+  // Marks go last. They part a whole number from a fraction and pounds from ounces, but they don't
+  // part a count from its x.
   words = marked.filter(word => not is_mark(word))
   kind = kind_in(words)
   measure = measure_in(marked)

@@ -26,7 +26,10 @@ pub fn ungrouped(figure: Str) -> Text {
   plain
 }
 
-pub fn is_digits(word: Str) -> Bool {
+// As "12" and "1,500" are.
+pub fn is_whole(word: Str) -> Bool { is_digits(ungrouped(word)) }
+
+fn is_digits(word: Str) -> Bool {
   not word.is_empty() and word.bytes.all(byte => byte.is_digit())
 }
 
@@ -39,11 +42,4 @@ pub fn is_fraction(word: Str) -> Bool {
 // As "1/2" and "1½" do.
 pub fn ends_in_fraction(word: Str) -> Bool {
   word.chars.last() is some('¼' | '½' | '¾') or is_fraction(word)
-}
-
-// Whether the word at `at` is a whole number, and the next is a fraction.
-pub fn is_mixed_number(words: [Text], at: Int) -> Bool {
-  whole = words.get(at) else return false
-  fraction = words.get(at + 1) else return false
-  is_fraction(fraction) and is_digits(ungrouped(whole))
 }

@@ -93,6 +93,12 @@ pub fn past_marks(words: [Text], from: Int) -> Int {
   at
 }
 
+pub fn past_punctuation(words: [Text], from: Int) -> Int {
+  var at = from
+  while words.get(at) is some(word) and is_punctuation(word) { at += 1 }
+  at
+}
+
 pub fn past_stop(words: [Text], at: Int) -> Int {
   if words.get(at) is some(".") { at + 1 } else { at }
 }
