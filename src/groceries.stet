@@ -1,5 +1,5 @@
 // Guesses what a thing on the list is, and what it weighs.
-import ./groceries/counts { count_in }
+import ./groceries/counts { Counted, count_in }
 import ./groceries/kinds { Kind, is_sold_singly, kind_in }
 import ./groceries/measures { measure_in }
 import ./groceries/numbers { in_figures }
@@ -22,9 +22,14 @@ pub fn grams_of(item: Str) -> F64 {
   words = marked.filter(word => not is_mark(word))
   kind = kind_in(words)
   measure = measure_in(marked)
-  is_limited = measure is none and not is_sold_singly(kind, words)
-  match count_in(words, is_limited, needs_x: measure is not none) {
+  match count_in(words, counted_in(words, kind, measure)) {
     some(count) => count * (measure else kind.each)
     none => measure else kind.usual
   }
+}
+
+// "12 eggs 700g" are 700 g, and "80 tea bags" are one packet, but "30 eggs" are thirty.
+fn counted_in(words: [Text], kind: Kind, measure: F64?) -> Counted {
+  if measure is not none { return :next_to_x }
+  if is_sold_singly(kind, words) { :all } else { :small_or_in_dozens }
 }
