@@ -18,43 +18,81 @@ pub const measures: List<Measure> = [
   Measure { grams: 3785, spellings: ["gal"] },
 ]
 
-pub type Notation = point | comma | thousandths | slash | fraction_slash | glyph | spaced_glyph
 pub type Whole = Int where 0 <= it <= 2_000_000
-pub type Quarters = Int where 0 <= it <= 3
+pub type Positive = Whole where it > 0
 pub type Packs = Int where 1 <= it <= 48
+
+pub type Part = quarter | half | three_quarters | slashed(Packs, Packs) | pasted(Packs, Packs)
+
+// Such as "¾", "1½" or "2 5/8".
+pub data Fraction { whole: Positive?, part: Part, is_spaced: Bool }
+
+pub fn Fraction.size(self) -> F64 {
+  F64(@whole else 0) + match @part {
+    :quarter => 0.25
+    :half => 0.5
+    :three_quarters => 0.75
+    :slashed(above, below) | :pasted(above, below) => F64(above) / F64(below)
+  }
+}
+
+pub fn Fraction.written(self, has_commas: Bool = false) -> Text {
+  (part, needs_gap) = match @part {
+    :quarter => ("¼", false)
+    :half => ("½", false)
+    :three_quarters => ("¾", false)
+    :slashed(above, below) => ("{above}/{below}", @whole is not none)
+    :pasted(above, below) => ("{above}\u{2044}{below}", @whole is not none)
+  }
+
+  lead = @whole.map(whole => in_digits(whole, has_commas)) else ""
+  "{lead}{if @is_spaced or needs_gap { " " } else { "" }}{part}"
+}
+
+fn in_digits(whole: Whole, has_commas: Bool) -> Text {
+  if has_commas { whole.with_commas() } else { "{whole}" }
+}
+
+pub type Quarters = Int where 1 <= it <= 3
+pub type Decimals = point | comma | thousandths
+
+// Such as "12", "1,25" or "1 1/4".
+pub type Numeral = whole(Positive) | decimal(Whole, Quarters, Decimals) | fraction(Fraction)
 
 // Such as "6 x 1½ kg flour" or "tea 1,500g".
 pub data Measured {
   packs: Packs,
-  whole: Whole,
-  quarters: Quarters,
-  notation: Notation,
+  numeral: Numeral,
   groups_thousands: Bool,
   unit: u8,
   spelling: u8,
   is_spaced: Bool,
   is_amount_first: Bool,
-} where whole + quarters > 0
+}
 
 pub fn Measured.measure(self) -> Measure { measures[Int(@unit) % measures.size] }
 
-pub fn Measured.size(self) -> F64 { F64(@whole) + F64(@quarters) / 4.0 }
+pub fn Measured.size(self) -> F64 {
+  match @numeral {
+    :whole(whole) => F64(whole)
+    :decimal(whole, quarters, _) => F64(whole) + F64(quarters) / 4.0
+    :fraction(fraction) => fraction.size()
+  }
+}
+
 pub fn Measured.grams(self) -> F64 { F64(@packs) * @size() * @measure().grams }
 pub fn Measured.number(self) -> Text { @number_for(@measure().is_grouped) }
 
-pub fn Measured.number_for(self, is_grouped: Bool) -> Text {
-  whole = if @groups_thousands and is_grouped { @whole.with_commas() } else { "{@whole}" }
-  if @quarters == 0 { return whole }
-  lead = if @whole == 0 { "" } else { whole[..] }
-  match @notation {
-    :point => "{whole}.{25 * @quarters}"
-    :comma => "{whole},{25 * @quarters}"
-    :thousandths => "{whole}{if is_grouped { "." } else { "," }}{250 * @quarters}"
-    :slash => "{lead} {["1/4", "1/2", "3/4"][@quarters - 1]}"
-    :fraction_slash =>
-      "{lead} {["1", "1", "3"][@quarters - 1]}\u{2044}{["4", "2", "4"][@quarters - 1]}"
-    :glyph => "{lead}{["¼", "½", "¾"][@quarters - 1]}"
-    :spaced_glyph => "{lead} {["¼", "½", "¾"][@quarters - 1]}"
+fn Measured.number_for(self, is_grouped: Bool) -> Text {
+  has_commas = @groups_thousands and is_grouped
+  match @numeral {
+    :whole(whole) => in_digits(whole, has_commas)
+    :fraction(fraction) => fraction.written(has_commas)
+    :decimal(whole, quarters, decimals) => in_digits(whole, has_commas) + match decimals {
+      :point => ".{25 * quarters}"
+      :comma => ",{25 * quarters}"
+      :thousandths => "{if is_grouped { "." } else { "," }}{250 * quarters}"
+    }
   }
 }
 
@@ -66,33 +104,6 @@ pub fn Measured.entry(self, thing: Str) -> Text {
   packs = if @packs == 1 { "" } else { "{@packs} x " }
   amount = "{packs}{@number()}{if @is_spaced { " " } else { "" }}{@unit_name()}"
   if @is_amount_first { "{amount} {thing}" } else { "{thing} {amount}" }
-}
-
-pub type Part = quarter | half | three_quarters | slashed(Packs, Packs) | pasted(Packs, Packs)
-
-// Such as "¾", "1½" or "2 5/8".
-pub data Fraction { whole: Packs?, part: Part, is_spaced: Bool }
-
-pub fn Fraction.size(self) -> F64 {
-  F64(@whole else 0) + match @part {
-    :quarter => 0.25
-    :half => 0.5
-    :three_quarters => 0.75
-    :slashed(above, below) | :pasted(above, below) => F64(above) / F64(below)
-  }
-}
-
-pub fn Fraction.written(self) -> Text {
-  gap = if @is_spaced { " " } else { "" }
-  part = match @part {
-    :quarter => "{gap}¼"
-    :half => "{gap}½"
-    :three_quarters => "{gap}¾"
-    :slashed(above, below) => " {above}/{below}"
-    :pasted(above, below) => " {above}\u{2044}{below}"
-  }
-
-  if @whole is some(whole) { "{whole}{part}" } else { part.trim() }
 }
 
 // Such as "1 lb 8 oz".
@@ -138,11 +149,7 @@ pub fn Rate.written(self) -> Text {
   }
 }
 
-pub fn Rate.is_bare_fraction(self) -> Bool {
-  @per == :number
-    and @amount.quarters > 0
-    and @amount.notation is not :point | :comma | :thousandths
-}
+pub fn Rate.is_bare_fraction(self) -> Bool { @per == :number and @amount.numeral is :fraction(_) }
 
 pub data Price { tag: Tag, sign: Sign, whole: Whole, cents: u8?, has_comma: Bool, rate: Rate? }
 
