@@ -2,7 +2,7 @@
 """Checks that the bags, and the things in them, stay inside the frame and off the ground."""
 from lists import THINGS, drawn_list
 from sight import UNPAINTED
-from viewer import SVG, Picture, numbers, points
+from viewer import SVG, Picture, corners_of
 
 FRAME, WIDTH, GROUND = 14, 1000, 968
 EVERYDAY = """2 l water, 6 apples, 6 x 330 ml beer, butter, jam, wine, soup, 2 l milk, 1 l juice, coffee,
@@ -23,7 +23,7 @@ def stitches_in(picture, lineage, width=2.3):
         x, y, radius = (float(element.get(name)) for name in ("cx", "cy", "r"))
         corners, reach = [complex(x, y)], radius + width / 2
     else:
-        corners, reach = points(numbers(element.get("d"))), width / 2
+        corners, reach = corners_of(element), width / 2
     factor, offset = picture.transform(lineage, 0)
     square = [reach * complex(x, y) for x in (-1, 1) for y in (-1, 1)]
     return hull([(corner + edge) * factor + offset for corner in hull(corners) for edge in square])
@@ -50,15 +50,11 @@ def is_inside(point, by=0):
 
 def check_bags_stay_inside(items, seed):
     picture = Picture(items, seed)
-
-    # This looks between the keyframes as well as at them.
-    moments = 2 * max(len(values) - 1 for _, values in picture.tracks.values())
     for bag in picture.all("bag"):
         edge = hull(stitches_in(picture, (bag,)))
         reach = max(map(abs, edge))
         turn = picture.parent[bag]
-        for moment in range(moments):
-            phase = moment / moments
+        for phase in picture.half_ticks():
             if is_inside(complex(*picture.value(picture.parent[turn], phase)), reach):
                 continue  # From this hook, it's inside however it swings.
             for point in picture.place(bag, phase, edge):

@@ -3,7 +3,7 @@
 import hashlib
 
 from lists import drawn_list
-from viewer import SVG, Picture, numbers, points
+from viewer import SVG, Picture, numbers, outline_of, points
 
 GRADED = ["500 g rice", "1 kg flour", "2 kg carrots", "3 kg apples", "5 kg potatoes"]
 ALL_OPTIONS = ["--inventory", "--motto", "It Will Hold.", "--signed", "2027"]
@@ -12,7 +12,7 @@ EMPTY_DROP = 76
 
 def drop_of(picture, bag, handle):
     """From the hook to the bag's mouth, which one taut thread has to span all through the loop."""
-    cloth = points(numbers(bag.findall(SVG + "path")[1].get("d")))  # The first is its shadow.
+    cloth = outline_of(bag)
     mouth = (cloth[0] + cloth[-1]) / 2
     [thread] = {path.get("d") for path in handle.findall(SVG + "path")}
     left, hook, right = points(numbers(thread))
@@ -43,7 +43,7 @@ def digest_apart_from_handles(picture, is_near_frame):
     Bags that come near the frame swing less far than they did, so then it leaves out their angles."""
     layers = list(picture.root)
     cloth = layers.index(picture.root.find(SVG + "rect"))
-    frame = layers.index(picture.root.find("*[@stroke-linejoin='miter']"))
+    frame = layers.index(picture.frame)
     hung = {part for each in picture.all("bag") + picture.all("handle") for part in each.iter()}
     turns = {picture.parent[each] for each in picture.all("bag") + picture.all("handle")}
     swings = turns | {turn[0] for turn in turns} if is_near_frame else set()

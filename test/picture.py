@@ -2,7 +2,7 @@
 """Checks the rules about bags, the face, the loop and the pucker on what's really drawn."""
 import math
 
-from viewer import SVG, Picture, distance_to_line, numbers, points
+from viewer import SVG, Picture, distance_to_line, numbers, shadow_of
 
 GROUND = 968
 WEEKLY = ["milk", "6 eggs", "leeks", "90 kg potatoes", "a melon", "wine", "M&M's <3", "豆腐"] * 2
@@ -28,7 +28,7 @@ def check_loop_closes(picture):
 
 def check_nothing_jumps_at_the_join(picture):
     """Any animation can be made to end where it began, by a leap in its last step."""
-    last_step = 1 - 1 / max(len(values) - 1 for _, values in picture.tracks.values())
+    last_step = 1 - 1 / picture.ticks
     props = [picture.named[name] for name in ("face", "key", "melon", "lining", "pucker")]
     for element in props + picture.all("bag") + picture.all("hand"):
         before, after = (picture.place(element, phase, [0j, 100j]) for phase in (last_step, 0))
@@ -43,19 +43,16 @@ def check_face_and_bags_never_change(picture):
 def check_bags_are_held_up(picture):
     bags, handles, hands = picture.all("bag"), picture.all("handle"), picture.all("hand")
     assert len(bags) == len(handles) >= 2
-    edges = [points(numbers(bag.find(SVG + "path").get("d"))) for bag in bags]
+    shadows = [shadow_of(bag) for bag in bags]  # A bag's shadow would reach the ground before it did.
 
-    # This looks between the keyframes as well as at them.
-    moments = 2 * max(len(values) - 1 for _, values in picture.tracks.values())
-    for moment in range(moments):
-        phase = moment / moments
+    for phase in picture.half_ticks():
         limbs = [picture.limb(name, phase) for name in ("arm-left", "arm-right", "leg-left")]
         fists = [picture.place(hand, phase)[0] for hand in hands]
         [mouth] = picture.place(picture.named["face"], phase, [-23j])
         [throat] = picture.place(picture.named["arm-left"], phase, [-196j])
-        for bag, handle, edge in zip(bags, handles, edges):
-            assert picture.place(bag, phase, edge) == picture.place(handle, phase, edge)
-            assert max(point.imag for point in picture.place(bag, phase, edge)) < GROUND, phase
+        for bag, handle, shadow in zip(bags, handles, shadows):
+            assert picture.place(bag, phase, shadow) == picture.place(handle, phase, shadow)
+            assert max(point.imag for point in picture.place(bag, phase, shadow)) < GROUND, phase
             [hook] = picture.place(handle, phase)
             assert (
                 any(abs(hook - point) < 1 for point in fists + [mouth, throat])
@@ -66,10 +63,7 @@ def check_bags_are_held_up(picture):
 def check_pucker_follows(picture, name):
     burdens = picture.all("bag") + [picture.named["melon"]]
     [heaviest] = [each for each in burdens if name in "".join(each.itertext())]
-    edge = points(numbers(heaviest.find(SVG + "path").get("d")))
-    for phase in (n / 50 for n in range(50)):
-        [middle] = picture.place(heaviest, phase, [sum(edge) / len(edge)])
-        assert abs(picture.place(picture.named["pucker"], phase)[0] - middle) < 12
+    assert picture.puckers_toward(heaviest)
 
 
 for seed, items in enumerate([["melon"], ["tea"], WEEKLY[:4], WEEKLY[:11], WEEKLY, ["900 kg flour"] * 16]):

@@ -16,7 +16,7 @@ def check_bag_in_front_takes_the_pointer(picture):
 def check_only_what_shows_takes_the_pointer(picture):
     """A browser finds what has faded out just as it finds the rest, unless it's told not to."""
     faded = [each for each in picture.tracks if "opacity" in each.attrib]
-    ticks = max(len(values) - 1 for _, values in picture.tracks.values())
+    ticks = picture.ticks
 
     # Most marks share all that bears on this with many others.
     bearing = set(faded) | set(picture.root.findall(".//*[@pointer-events]"))

@@ -3,13 +3,9 @@
 import itertools
 
 from sight import Sight
-from viewer import SVG, Picture, distance_to_line, numbers, points
+from viewer import Picture, corners_of, distance_to_line, shadow_of
 
 LOOKS_PER_SECOND = 30  # That's at each keyframe, and halfway between.
-
-
-def outline(element):
-    return points(numbers(element.find(f".//{SVG}path[@fill]").get("d")))
 
 
 class Moment:
@@ -35,7 +31,7 @@ class Moment:
         self.left_fist_size, self.lining_size = scale("fist-left"), scale("lining")
         self.right_arm = on_person(picture.limb("arm-right", phase)) + [self.right_hand]
         self.hooks = [place(handle) for handle in picture.all("handle")]
-        key_length = max(point.imag for point in points(numbers(named["key"][0].get("d"))))
+        key_length = max(point.imag for point in corners_of(named["key"][0]))
         self.key, self.key_tip = place(named["key"]), place(named["key"], key_length * 1j)
         self.melon = place(named["melon"])
         self.melon_depth = picture.place(named["melon"], phase)[0].imag
@@ -86,7 +82,7 @@ def check_left_pocket_proves_empty(story):
 def check_key_goes_back_where_it_was(story):
     """Returns when it's drawn, when it's nearest the lock, and when it's put back."""
     home = story.opening
-    pocket = outline(story.picture.named["pocket-right"])
+    pocket = shadow_of(story.picture.named["pocket-right"])
     assert abs(home.key_tip.real) < max(corner.real for corner in pocket)
     assert 0 < home.key_tip.imag < max(corner.imag for corner in pocket)
     assert story.shown("key", home) < 0.8  # Its shank is inside the pocket, and not on top.
@@ -104,7 +100,7 @@ def check_key_goes_back_where_it_was(story):
 
 def check_melon_slips_and_is_caught(story):
     """Returns when it slips and when it's caught."""
-    radius = max(map(abs, outline(story.picture.named["melon"]))) - 2  # That outline is its shadow.
+    radius = max(map(abs, shadow_of(story.picture.named["melon"]))) - 2  # The shadow reaches 2 further.
     touching = radius + 15  # That's half a sleeve.
     home = story.opening
     assert abs(home.melon - home.right_arm[0]) < touching and home.melon.imag < home.right_arm[0].imag

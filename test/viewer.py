@@ -18,6 +18,20 @@ def points(flat):
     return [complex(x, y) for x, y in zip(flat[::2], flat[1::2])]
 
 
+def corners_of(path):
+    return points(numbers(path.get("d")))
+
+
+def shadow_of(element):
+    """The shadow of an element's first shape. That's its outline, moved about 2 down and right."""
+    return corners_of(element.findall(SVG + "path")[0])
+
+
+def outline_of(element):
+    """The edge of an element's first shape, which is painted straight after its shadow."""
+    return corners_of(element.findall(SVG + "path")[1])
+
+
 def distance_to_line(point, corners):
     def to_segment(a, b):
         along = ((point - a) / (b - a)).real if a != b else 0
@@ -43,10 +57,16 @@ class Picture:
             for each in self.animations
             if each.get("calcMode") != "discrete"
         }
+        self.ticks = max(len(values) - 1 for _, values in self.tracks.values())
         self.named = {each.get("id"): each for each in self.root.findall(".//*[@id]")}
+        self.frame = self.root.find("*[@stroke-linejoin='miter']")  # Nothing else has sharp corners.
 
     def all(self, name):
         return self.root.findall(f".//*[@class='{name}']")
+
+    def half_ticks(self):
+        """The phase of each keyframe, and of each moment that's halfway between two."""
+        return [n / (2 * self.ticks) for n in range(2 * self.ticks)]
 
     def value(self, element, phase):
         values = self.tracks[element][1]
@@ -95,3 +115,12 @@ class Picture:
     def limb(self, name, phase):
         path = self.named[name][0]
         return self.place(path, phase, limb_line(self.value(path, phase)))
+
+    def puckers_toward(self, carrier):
+        """Whether the pucker stays near the middle of a bag or the melon, all through the loop."""
+        shadow = shadow_of(carrier)
+        return all(
+            abs(self.place(self.named["pucker"], phase)[0] - middle) < 12
+            for phase in (n / 50 for n in range(50))
+            for middle in self.place(carrier, phase, [sum(shadow) / len(shadow)])
+        )

@@ -7,9 +7,16 @@ import xml.etree.ElementTree as ET
 
 from lists import drawn_list, name_of
 from reader import LOZENGE, REPERTOIRE, lines_in
-from viewer import SVG, Picture, numbers, points
+from viewer import SVG, Picture, corners_of, numbers
 
 GRASS = 989  # The scene ends here.
+
+# The border is an inner line, then its motifs clockwise from the top left, and last the band under
+# the alphabet. Only the top row of motifs, with both its corners, and the band stay where they are
+# on a longer cloth. The band has no name, so it's known by where its top left corner is.
+TOP_MOTIFS = 25
+BAND = "translate(97.5 162)"
+
 WEEKLY = ["milk", "6 eggs", "leeks", "5 kg potatoes", "wine", "a melon", "quince paste"]
 IMPULSE = "Melon (On Impulse)"
 
@@ -73,14 +80,8 @@ def check_inventory(picture):
             assert colours(likeness) == set().union(*map(colours, carrier[1:]))
         assert sorted(map(name_of, things)) == sorted(carried)
 
-        edge = points(numbers(carrier.find(SVG + "path").get("d")))
-        is_puckered = all(
-            abs(picture.place(picture.named["pucker"], phase)[0] - middle) < 12
-            for phase in (n / 50 for n in range(50))
-            for middle in picture.place(carrier, phase, [sum(edge) / len(edge)])
-        )
         weight = "".join(read(picture, heading)).replace(" ", "")
-        assert re.fullmatch(r"(\d+g|\d+\.\dkg)" + "Heaviest" * is_puckered, weight), weight
+        assert re.fullmatch(r"(\d+g|\d+\.\dkg)" + "Heaviest" * picture.puckers_toward(carrier), weight), weight
 
         for thing in things:
             first, *wrapped = lines = lines_in(picture, thing)
@@ -91,7 +92,7 @@ def check_inventory(picture):
 
 def box_of_likeness(picture, likeness):
     outlines = [path for path in likeness.iter(SVG + "path") if path.get("d")]
-    ends = [end for path in outlines for end in picture.place(path, 0, points(numbers(path.get("d"))))]
+    ends = [end for path in outlines for end in picture.place(path, 0, corners_of(path))]
     xs, ys = [end.real for end in ends], [end.imag for end in ends]
     return min(xs), min(ys), max(xs), max(ys)
 
@@ -131,14 +132,15 @@ def check_layout(picture):
 
 
 def scene_of(picture):
-    """All that the options mustn't change: the house, the alphabet, and the person with the bags."""
+    """All that the options mustn't change: the top of the border, the house, the alphabet, the person
+    with the bags, the pucker, and the motto's thread."""
     layers = list(picture.root)
     motto = passages(picture)[0]
     own = passages(picture) + picture.root.findall(f"{SVG}g[@id='inventory']")
-    band = next(n for n, each in enumerate(layers) if each.get("transform", "").startswith("translate(97.5 162)"))
-    frame = next(n for n, each in enumerate(layers) if each.get("stroke-linejoin") == "miter")
-    top_motifs = layers[frame + 2 : frame + 27]
-    kept = top_motifs + [each for each in layers[band:] if each not in own] + [picture.parent[picture.named["pucker"]]]
+    _frame, _inner_line, *motifs = layers[layers.index(picture.frame) :]
+    band = next(n for n, each in enumerate(layers) if each.get("transform", "").startswith(BAND))
+    from_band_on = [each for each in layers[band:] if each not in own]
+    kept = motifs[:TOP_MOTIFS] + from_band_on + [picture.parent[picture.named["pucker"]]]
     return [ET.tostring(each).strip() for each in kept], lines_in(picture, motto)[0].thread
 
 
