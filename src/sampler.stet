@@ -5,20 +5,20 @@ import random { Rng }
 import ./bags
 import ./choreography { Frame }
 import ./cross_stitch
-import ./figure { Figure, Outfit }
+import ./decoration { Decoration }
+import ./figure { Figure }
 import ./geometry { Point, at }
 import ./inventory
-import ./lettering { Motto }
-import ./linen
+import ./lettering { Worked }
+import ./linen { Height }
 import ./listing
-import ./packing { Burden }
+import ./packing { Burden, Load }
 import ./produce
 import ./props
-import ./routine
+import ./routine { Routine }
 import ./scenery
-import ./stitches { Floss }
 import ./svg { Loop }
-import ./swing
+import ./swing { Hanging }
 import ./wording { Passage }
 
 // What the user asked to have stitched under the scene.
@@ -35,23 +35,36 @@ fn chooser(items: [Text], seed: Int, choice: Choice) -> Rng {
   random.stream(fnv.hash_64("{seed}\n{items.join("\n")}"), Int(choice))
 }
 
-fn one_of<T: Copy>(options: [T], edit rng: Rng) -> T { options[rng.below(options.size)] }
-
-fn choose_outfit(edit rng: Rng) -> Outfit {
-  Outfit {
-    coat: one_of([Floss.sky, :silver, :rose], edit rng),
-    trim: one_of([Floss.madder, :plum, :teal], edit rng),
-    hair: one_of([Floss.walnut, :orange, :silver], edit rng),
-    skin: one_of([Floss.peach, :wheat], edit rng),
-  }
+// Returns the SVG file's text.
+pub fn stitch(items: [Text], seed: Int, inscription: Inscription = Inscription {}) -> Text
+    uses markup.any_html {
+  var whim = chooser(items, seed, :manoeuvres), taste = chooser(items, seed, :decoration)
+  load = packing.pack(items)
+  plan = routine.plan(load.bags.size, edit whim)
+  scene = stage(load, plan)
+  look = decoration.choose(edit taste)
+  words = inscribe(inscription, scene.load, look)
+  height = max(words.bottom + foot, linen.usual_height)
+  layers = background(scene, look, height) + [words.stitches] + foreground(scene, look)
+  file_text(items, layers, height)
 }
 
-fn choose_motto(edit rng: Rng) -> Motto {
-  if rng.chance(0.3) { :quicker } else { one_of(Motto.all, edit rng) }
+// What's carried, and where the person and each bag are at each tick.
+data Scene { load: Load, frames: List<Frame>, hangings: List<Hanging>, time: Loop }
+
+fn stage(take load: Load, plan: Routine) -> Scene {
+  frames = choreography.perform(plan)
+  var hangings = List<Hanging>()
+  for bag, grams in load.bag_grams() {
+    hangings.push(swing.hang(bag, swing.size_for(grams), frames))
+  }
+
+  time = Loop { seconds: F64(frames.size) / F64(choreography.ticks_per_second) }
+  Scene { load, frames, hangings, time }
 }
 
 // Where on the cloth the middle of a bag or the melon is at each tick.
-fn path_of(burden: Burden, frames: [Frame], hangings: [swing.Hanging]) -> List<Point> {
+fn path_of(burden: Burden, frames: [Frame], hangings: [Hanging]) -> List<Point> {
   match burden {
     :melon => frames.map(frame => frame.pose.on_cloth(frame.pose.melon()))
     :bag(bag) => {
@@ -68,51 +81,42 @@ const part_gap = 24
 // From the bottom of the lettering to the edge of the cloth, with the border in between.
 const foot = 86
 
-// Returns the SVG file's text.
-pub fn stitch(items: [Text], seed: Int, inscription: Inscription = Inscription {}) -> Text
-    uses markup.any_html {
-  var whim = chooser(items, seed, :manoeuvres), taste = chooser(items, seed, :decoration)
-  load = packing.pack(items)
-  frames = choreography.perform(routine.plan(load.bags.size, edit whim))
-  time = Loop { seconds: F64(frames.size) / F64(choreography.ticks_per_second) }
-  person = Figure {
-    outfit: choose_outfit(edit taste),
-    poses: frames.map(frame => frame.pose),
-    time,
-  }
-
-  var hangings = List<swing.Hanging>(), carried = List<Html>()
-  styles = bags.choose_styles(edit taste)
-  for bag, grams in load.bag_grams() {
-    hanging = swing.hang(bag, swing.size_for(grams), frames)
-    carried.push(bags.bag(load.bags[bag], hanging, styles[bag], time))
-    hangings.push(hanging)
-  }
-
-  // A motto is chosen even if it isn't used, so that the same thread is chosen after it.
-  motifs = scenery.choose_motifs(edit taste)
-  house = scenery.house(one_of([Floss.teal, :indigo, :madder, :plum], edit taste), edit taste)
-  chosen = choose_motto(edit taste)
-  floss = one_of([Floss.madder, :indigo], edit taste)
-
-  var words = lettering.motto(inscription.motto, chosen, floss)
+// The motto, and under it any inventory and signature.
+fn inscribe(inscription: Inscription, load: Load, look: Decoration) -> Worked {
+  var words = lettering.motto(inscription.motto, look.motto, look.thread)
   if inscription.has_inventory {
-    words.add(listing.listing(inventory.groups_of(load), styles, floss, words.bottom + part_gap))
+    groups = inventory.groups_of(load)
+    words.add(listing.listing(groups, look.styles, look.thread, words.bottom + part_gap))
   }
 
   if inscription.signature is some(signature) {
-    words.add(lettering.signature(signature, floss, words.bottom + part_gap))
+    words.add(lettering.signature(signature, look.thread, words.bottom + part_gap))
   }
 
-  height = max(words.bottom + foot, linen.usual_height)
-  layers: List<Html> = [
+  words
+}
+
+// The cloth and the scenery, from back to front.
+fn background(scene: Scene, look: Decoration, height: Height) -> List<Html> {
+  [
     linen.cloth(height),
-    linen.pucker(path_of(load.heaviest(), frames, hangings), height, time),
+    linen.pucker(path_of(scene.load.heaviest(), scene.frames, scene.hangings), height, scene.time),
     linen.wooden_frame(height),
-    scenery.border(motifs, height),
-    house,
+    scenery.border(look.motifs, height),
+    look.house.stitched(),
     lettering.alphabet([:madder, :indigo, :pine]),
-    words.stitches,
+  ]
+}
+
+// The person and all that they carry, from back to front.
+fn foreground(scene: Scene, look: Decoration) -> List<Html> {
+  Scene { load, frames, hangings, time } = scene
+  person = Figure { outfit: look.outfit, poses: frames.map(frame => frame.pose), time }
+  carried = List.filled_by(hangings.size, bag => {
+    bags.bag(load.bags[bag], hangings[bag], look.styles[bag], time)
+  })
+
+  [
     person.leg(:right),
     person.leg(:left),
     person.on_torso(Html.join([
@@ -130,7 +134,9 @@ pub fn stitch(items: [Text], seed: Int, inscription: Inscription = Inscription {
     Html.join(hangings.map(hanging => bags.handle(hanging, time))),
     person.on_torso("{person.hand(:left)}{person.hand(:right)}"),
   ]
+}
 
+fn file_text(items: [Text], layers: [Html], height: Height) -> Text {
   // With no size, a browser fits the picture to its window. A longer one has to scroll instead.
   size = if height > linen.usual_height { some((1000, height)) } else { none }
   picture: Html = """

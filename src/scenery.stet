@@ -3,7 +3,7 @@ import markup
 import random { Rng }
 import ./body
 import ./cross_stitch { centered, repeated, work }
-import ./geometry { at }
+import ./geometry { Point, at }
 import ./linen { Height }
 import ./stitches { Floss, block, french_knot, outline, oval, satin, symmetric }
 import ./svg
@@ -45,18 +45,21 @@ fn steps_down(height: Height) -> Int {
 // The size of a cross in the house.
 const square = 7.0
 
-pub fn house(paint: Floss, edit rng: Rng) -> Html {
-  var parts = List<Html>()
-  for place in stitches.points([392, 246, 600, 228, 372, 520, 846, 620, 356, 850, 800, 780]) {
-    parts.push(centered(bricks, place + at(20, 30.0 * rng.float()), 5, :wheat))
-  }
+// `brickwork` has the middle of each patch of bricks that shows on the wall.
+pub data House { paint: Floss, brickwork: List<Point> }
 
+pub fn choose_brickwork(edit rng: Rng) -> List<Point> {
+  stitches.points([392, 246, 600, 228, 372, 520, 846, 620, 356, 850, 800, 780])
+    .map(place => place + at(20, 30.0 * rng.float()))
+}
+
+pub fn House.stitched(self) -> Html {
   Html.join(
-    parts + [
-      door(paint),
+    @brickwork.map(place => centered(bricks, place, 5, :wheat)) + [
+      door(@paint),
       work(gable(), at(90, 274), square),
       work(lantern, at(338, 366), 5),
-      window(paint),
+      window(@paint),
       work(repeated(Motif.tulip.chart, 2), at(812, body.ground - 45.0), 5),
       work(repeated("GGG ggG .g.", 39), at(90.5, body.ground), square),
       work(repeated("nn #n n#", 16), at(447.5, body.ground), square, :wheat),
