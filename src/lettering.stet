@@ -3,6 +3,7 @@ import markup
 import ./cross_stitch
 import ./geometry { at }
 import ./glyphs
+import ./linen
 import ./stitches { Floss }
 import ./wording { Passage }
 import ./wrapping { Line }
@@ -18,7 +19,7 @@ pub table Motto | first_line: Str    | second_line: Str {
 
 // Words keep to this much of the cloth's width, which is clear of the border.
 pub const left_edge = 92
-pub const full_width = 816
+pub const full_width = linen.width - 2 * left_edge
 
 // In a hanging layout, lines start at the left, and those that were wrapped are indented.
 pub type Layout = centered | hanging

@@ -5,6 +5,11 @@ import ./geometry { Point, angle_of, at, distance }
 import ./stitches { block }
 import ./svg { Loop }
 
+pub const width = 1000
+
+// The wooden frame covers this much of each edge.
+pub const frame_width = 14
+
 // The cloth is this long, unless its lettering needs more.
 pub const usual_height = 1260
 pub type Height = Int where it >= usual_height
@@ -22,15 +27,17 @@ pub fn cloth(height: Height) -> Html {
   """
     <defs><pattern id='weave' width='120' height='120' patternUnits='userSpaceOnUse'>
     <rect width='120' height='120' fill='#efe5cf'/>{threads}</pattern></defs>
-    <rect width='1000' height='{height}' fill='url(#weave)'/>
+    <rect width='{width}' height='{height}' fill='url(#weave)'/>
     """
 }
 
 pub fn wooden_frame(height: Height) -> Html {
+  // How far each of its lines is from the edge of the cloth.
+  (middle, grain, shadow) = (frame_width / 2, frame_width / 2 - 1, frame_width + 2)
   """
-    <g stroke-linejoin='miter'><rect x='7' y='7' width='986' height='{height - 14}' stroke='#55361f' stroke-width='14'/>
-    <rect x='6' y='6' width='988' height='{height - 12}' stroke='#7d5533' stroke-width='3'/>
-    <rect x='16' y='16' width='968' height='{height - 32}' stroke='#32200f' stroke-width='4' stroke-opacity='.2'/></g>
+    <g stroke-linejoin='miter'><rect x='{middle}' y='{middle}' width='{width - 2 * middle}' height='{height - 2 * middle}' stroke='#55361f' stroke-width='{frame_width}'/>
+    <rect x='{grain}' y='{grain}' width='{width - 2 * grain}' height='{height - 2 * grain}' stroke='#7d5533' stroke-width='3'/>
+    <rect x='{shadow}' y='{shadow}' width='{width - 2 * shadow}' height='{height - 2 * shadow}' stroke='#32200f' stroke-width='4' stroke-opacity='.2'/></g>
     """
 }
 
@@ -65,7 +72,7 @@ fn gathers() -> Html {
 
 // Each is fixed to the cloth near its edge, and runs from there to the weight.
 fn long_folds(weight: [Point], time: Loop) -> Html {
-  corners = block(20, 100, 980, 1100)
+  corners = block(20, 100, F64(width - 20), 1100)
   var folds = List<Html>()
   for side, corner in corners {
     for along in [0.04, 0.33, 0.71] {
@@ -86,7 +93,7 @@ const out_of_reach = 2100
 // The coarser threads of the warp and the weft, which bend in toward the weight as they pass it.
 fn strained_threads(weight: [Point], height: Height, time: Loop) -> Html {
   var threads = List<Html>()
-  for offset in 40..1000 by 48 {
+  for offset in 40..width by 48 {
     x = F64(offset)
 
     // It bends the same way on any cloth, and runs straight down the rest of a longer one.
@@ -96,11 +103,11 @@ fn strained_threads(weight: [Point], height: Height, time: Loop) -> Html {
   }
 
   for offset in 30..height by 48 {
-    y = F64(offset)
+    (left, right) = (at(0, F64(offset)), at(F64(width), F64(offset)))
     if offset < out_of_reach {
-      threads.push(time.morphing(weight.map(place => strained(at(0, y), at(1000, y), place))))
+      threads.push(time.morphing(weight.map(place => strained(left, right, place))))
     } else {
-      threads.push("<path d='{svg.line([at(0, y), at(1000, y)])}'/>")
+      threads.push("<path d='{svg.line([left, right])}'/>")
     }
   }
 

@@ -138,9 +138,9 @@ fn foreground(scene: Scene, look: Decoration) -> List<Html> {
 
 fn file_text(items: [Text], layers: [Html], height: Height) -> Text {
   // With no size, a browser fits the picture to its window. A longer one has to scroll instead.
-  size = if height > linen.usual_height { some((1000, height)) } else { none }
+  size = if height > linen.usual_height { some((linen.width, height)) } else { none }
   picture: Html = """
-    <svg xmlns='http://www.w3.org/2000/svg' width='{size?.0}' height='{size?.1}' viewBox='0 0 1000 {height}' role='img' fill='none' stroke-width='2.3' stroke-linecap='round' stroke-linejoin='round'>
+    <svg xmlns='http://www.w3.org/2000/svg' width='{size?.0}' height='{size?.1}' viewBox='0 0 {linen.width} {height}' role='img' fill='none' stroke-width='2.3' stroke-linecap='round' stroke-linejoin='round'>
     <title>The Other Pocket</title>
     <desc>An embroidered person looks for the key to their front door while carrying: {items.join(", ")}.</desc>
     <defs>{cross_stitch.definitions()}{produce.definitions(items)}</defs>

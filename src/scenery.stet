@@ -21,8 +21,8 @@ pub fn choose_motifs(edit rng: Rng) -> List<Motif> { rng.sample(Motif.all, 2) }
 
 // Two motifs take turns all the way round, with a leaf between each pair.
 pub fn border(motifs: [Motif], height: Height) -> Html {
-  corners = block(48, 48, 952, F64(height - 48))
-  var worked = outline(block(80, 80, 920, F64(height - 80)), :madder, 2)
+  corners = block(48, 48, F64(linen.width - 48), F64(height - 48))
+  var worked = outline(block(80, 80, F64(linen.width - 80), F64(height - 80)), :madder, 2)
   for side, corner in corners {
     steps = if side % 2 == 0 { 24 } else { steps_down(height) }
     for step in 0..steps {
@@ -31,7 +31,8 @@ pub fn border(motifs: [Motif], height: Height) -> Html {
     }
   }
 
-  worked.add(centered(repeated("r..G... ..G.G.. .G...G. G..p..G", 23), at(500, 172), 5))
+  band = repeated("r..G... ..G.G.. .G...G. G..p..G", 23)
+  worked.add(centered(band, at(F64(linen.width / 2), 172), 5))
   worked
 }
 

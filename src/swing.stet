@@ -1,6 +1,7 @@
 // How the bags hang: each is a pendulum on its hook, pushed aside by those that it hangs with.
 import ./choreography { Frame, Support }
 import ./geometry { Point }
+import ./linen
 import ./stitches
 
 // `handle` is the drop from the hook to the bag's mouth.
@@ -77,9 +78,11 @@ pub fn hang(bag: Size, size: BagSize, frames: [Frame]) -> Hanging {
   Hanging { size, hooks, angles }
 }
 
-// The frame starts at 986, and this leaves room for its shadow and for a bag's loose threads. The
-// person stands right of the middle, so no bag can reach the other side.
-const furthest_x = 974.0
+// This leaves room for the frame's shadow and for a bag's loose threads.
+const frame_clearance = 12
+
+// The person stands right of the middle, so no bag can reach the other side.
+const furthest_x = F64(linen.width - linen.frame_width - frame_clearance)
 
 // The angle at which a bag, swinging to our right, would first reach `furthest_x`. The things in a
 // bag are so much nearer its hook that they never get there first.
