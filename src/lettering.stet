@@ -50,7 +50,12 @@ const motto_square = 8
 
 pub fn motto(own: Passage?, chosen: Motto, floss: Floss) -> Worked {
   setting = Setting { square: motto_square, floss }
-  if own is some(words) { return passage(words, setting, motto_top) }
+  if own is some(words) { passage(words, setting, motto_top) } else { stock_motto(chosen, setting) }
+}
+
+// This differs from a `passage` in having no class and no rectangle. Those are for pointing at
+// words to see them as the user wrote them, and a sampler with no such words has to keep its bytes.
+fn stock_motto(chosen: Motto, setting: Setting) -> Worked {
   words = wording.read("{chosen.first_line}|{chosen.second_line}") catch _ {
     panic("every chosen motto can be stitched")
   }
