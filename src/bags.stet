@@ -4,7 +4,7 @@ import random { Rng }
 import ./body
 import ./choreography { Frame }
 import ./geometry { Point, at }
-import ./produce
+import ./grocery_stitches
 import ./stitches { Floss, block, french_knot, points, satin, symmetric }
 import ./svg { Loop }
 import ./swing { BagSize, Hanging }
@@ -36,7 +36,7 @@ pub fn choose_styles(edit rng: Rng) -> List<Style> {
 
 pub fn bag(items: [Text], hanging: Hanging, style: Style, time: Loop) -> Html {
   size = hanging.size
-  contents = svg.placed(produce.heap(items, size.width), at(0, size.handle))
+  contents = svg.placed(grocery_stitches.heap(items, size.width), at(0, size.handle))
   hung("<g class='bag'>{contents}{empty_bag(size, style)}</g>", hanging, time)
 }
 

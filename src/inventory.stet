@@ -1,4 +1,4 @@
-// Says what the inventory holds, and in which column.
+// Says what the inventory holds, and in which column. inventory_stitches.stet stitches it.
 import ./packing { Burden, Load }
 
 pub const max_things = 200

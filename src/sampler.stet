@@ -8,12 +8,12 @@ import ./cross_stitch
 import ./decoration { Decoration }
 import ./figure { Figure }
 import ./geometry { Point, at }
+import ./grocery_stitches
 import ./inventory
+import ./inventory_stitches
 import ./lettering { Worked }
 import ./linen { Height }
-import ./listing
 import ./packing { Burden, Load }
-import ./produce
 import ./props
 import ./routine { Routine }
 import ./scenery
@@ -86,7 +86,7 @@ fn inscribe(inscription: Inscription, load: Load, look: Decoration) -> Worked {
   var words = lettering.motto(inscription.motto, look.motto, look.thread)
   if inscription.has_inventory {
     groups = inventory.groups_of(load)
-    words.add(listing.listing(groups, look.styles, look.thread, words.bottom + part_gap))
+    words.add(inventory_stitches.work(groups, look.styles, look.thread, words.bottom + part_gap))
   }
 
   if inscription.signature is some(signature) {
@@ -143,7 +143,7 @@ fn file_text(items: [Text], layers: [Html], height: Height) -> Text {
     <svg xmlns='http://www.w3.org/2000/svg' width='{size?.0}' height='{size?.1}' viewBox='0 0 {linen.width} {height}' role='img' fill='none' stroke-width='2.3' stroke-linecap='round' stroke-linejoin='round'>
     <title>The Other Pocket</title>
     <desc>An embroidered person looks for the key to their front door while carrying: {items.join(", ")}.</desc>
-    <defs>{cross_stitch.definitions()}{produce.definitions(items)}</defs>
+    <defs>{cross_stitch.definitions()}{grocery_stitches.definitions(items)}</defs>
     {layers}
     </svg>
 

@@ -34,8 +34,9 @@ test "the pucker's path stays under the hook of the bag that it follows" {
   }
 }
 
-// These were last renewed when the handles were made to stretch. Each seed chooses another motto.
-test "a sampler with no words of my own hasn't changed by a byte" {
+// A list and a seed have to go on giving the same sampler, so these hashes fail for any change to a
+// stitch, a movement or the order of the random draws. Each seed chooses another motto.
+test "a sampler with no words of my own keeps every byte" {
   (seed, hash) = each(
     (1, u64(9621807959420541870)),
     (2, u64(8930117859914231091)),

@@ -39,8 +39,8 @@ assert stretches(["90 kg flour", "4.99 kg rice", "5.01 kg oats", "10 g tea", "9"
 
 
 def digest_apart_from_handles(picture, is_near_frame):
-    """Leaves out the pucker, which follows a bag, and where the parts of a bag are below its hook.
-    Bags that come near the frame swing less far than they did, so then it leaves out their angles."""
+    """Leaves out all that a handle's length may change. That's the pucker, which follows a bag, and
+    where the parts of a bag are below its hook. Near the frame, it's also how far a bag can swing."""
     layers = list(picture.root)
     cloth = layers.index(picture.root.find(SVG + "rect"))
     frame = layers.index(picture.frame)
@@ -56,8 +56,8 @@ def digest_apart_from_handles(picture, is_near_frame):
     return digest.hexdigest()[:12]
 
 
-# These are as they were before the handles stretched. They cover the packing, the movements, the
-# colours, the border, the motto, and the inventory with its likenesses.
+# These pin what mustn't depend on the handles: the packing, the movements, the colours, the border,
+# the motto, and the inventory with its likenesses. A change to the handles alone has to keep them.
 for items, seed, options, is_near_frame, digest in [
     (GRADED, 1, [], False, "0cbfc42d4173"),
     (GRADED, 7, ALL_OPTIONS, False, "d241ddf52870"),

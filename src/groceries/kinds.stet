@@ -45,7 +45,7 @@ pub fn kind_in(words: [Text]) -> Kind {
 fn kind_named(word: Str) -> Kind? { Kind.all.first_where(kind => is_among(word, kind.words)) }
 
 // Fruit and vegetables that have no drawing of their own.
-const other_produce = """
+const other_fruit_and_vegetables = """
   apricot avocado coconut cranberry date fig gooseberry kiwi lychee mandarin mango nectarine papaya
   plum pomegranate quince rhubarb strawberry artichoke aubergine beet beetroot cauliflower chili
   chilli eggplant fennel mushroom okra pepper pumpkin sprout squash swede sweetcorn fruit vegetable
@@ -58,6 +58,6 @@ pub fn is_sold_singly(kind: Kind, words: [Text]) -> Bool {
     :carrot | :leek | :greens | :potato | :onion | :tomato => true
     :baguette | :loaf | :milk | :cheese | :fish | :meat | :wine | :water => false
     :tin | :jar | :sack | :box | :paper | :flowers => false
-    :unfamiliar => words.any(word => is_among(word, other_produce))
+    :unfamiliar => words.any(word => is_among(word, other_fruit_and_vegetables))
   }
 }

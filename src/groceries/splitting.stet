@@ -41,7 +41,7 @@ fn with_punctuation_spaced(text: Str) -> Text {
       '/' if not (before.is_digit() and after.is_digit()) => spaced.add(" / ")
       '.' if before != '.' and after == '.' => spaced.add(" .")
       '.' if before == '.' and after != '.' => spaced.add(". ")
-      '.' if after.is_digit() and ends_in_word(chars[..at]) => spaced.add(". ")
+      '.' if after.is_digit() and may_be_abbreviation(chars[..at]) => spaced.add(". ")
       else => spaced.push_char(c)
     }
   }
@@ -49,8 +49,8 @@ fn with_punctuation_spaced(text: Str) -> Text {
   spaced
 }
 
-// The x of "2x.5kg" is a sign, and not a word.
-fn ends_in_word(chars: [Char]) -> Bool {
+// Whether a full stop after these could end one, as in "approx.". The x of "2x.5kg" is a sign.
+fn may_be_abbreviation(chars: [Char]) -> Bool {
   match chars.last_items(2) {
     [before, 'x'] => unicode.is_letter(before)
     [.., last] => last != 'x' and unicode.is_letter(last)

@@ -21,7 +21,7 @@ const heading_left = 66
 const heading_top = 27
 
 // The weights are in `floss`.
-pub fn listing(groups: [Group], styles: [Style], floss: Floss, top: Int) -> Worked {
+pub fn work(groups: [Group], styles: [Style], floss: Floss, top: Int) -> Worked {
   worked = groups.map(group => work_group(group, styles, floss))
   on_left = inventory.left_count(worked.map(group => group.bottom + group_gap))
   var placed = List<Html>(), bottom = top
