@@ -1,27 +1,113 @@
 # The Other Pocket
 
-Turns a shopping list into a looping embroidered sampler, as an animated SVG. Someone at their front
-door rearranges every bag to reach a key that is always in the other pocket.
+This program turns a shopping list into a looping embroidered sampler, as an animated SVG. In it,
+someone at their front door rearranges every bag to reach a key that is always in the other pocket.
+
+## Making a sampler
+Run these commands in this folder, and then open sampler.svg in a web browser.
 
     stet build
     echo "milk, 6 eggs, leeks, 5 kg potatoes, wine, a melon, quince paste" > list.txt
     tmp/main list.txt --out sampler.svg
+
+A loop lasts about a minute, and the file is about a megabyte, with no scripts or fonts. A viewer
+that can't animate shows the opening pose.
+
+Put things on separate lines, or between commas or semicolons. Bullets and numbering are ignored. The
+linen puckers toward whatever is heaviest, and amounts such as `6 eggs`, `5 kg potatoes` and
+`2 x 1.5 l water` count. Unfamiliar groceries come as parcels, and you can point at anything in a bag
+to see its name.
+
+With no list named, the program reads standard input, and with no `--out`, it prints the sampler.
+
     tmp/main --seed 7 < list.txt > another.svg
     tmp/main list.txt --motto "Home Is Where|The Key Is." --inventory --signed "Ann, 2027" -o gift.svg
 
-Open the result in a web browser. A loop lasts about a minute, and the file is about a megabyte, with
-no scripts or fonts. A viewer that can't animate shows the opening pose.
-
-- Put things on separate lines, or between commas or semicolons. Bullets and numbering are ignored.
-- The linen puckers toward whatever is heaviest, and amounts such as `6 eggs`, `5 kg potatoes` and
-  `2 x 1.5 l water` count.
-- Unfamiliar groceries come as parcels. Point at anything in a bag to see its name.
 - The list and `--seed` (1 by default) choose the manoeuvres, the colours, the border and the motto.
+- `--motto TEXT` takes the place of the chosen motto.
+- `--inventory` stitches the list under the motto, in two columns. Each bag's things are headed by
+  its likeness and its weight, and the one that the linen puckers toward is marked `Heaviest`.
+- `--signed TEXT` stitches a signature last of all, in smaller crosses.
 - `--out` replaces an ordinary file only if it's empty or begins with `<svg`, as every sampler does.
   A link is judged by what it leads to. Any other file, or one that can't be read, is refused.
-- It exits with 2 for a list or an option that it can't use, and 3 if it can't write the sampler.
 
-## The handles
+The program exits with 2 for a list or an option that it can't use, and with 3 if it can't write the
+sampler.
+
+## What's proved
+These hold for every list and seed, unless the program stops with a panic. Each is about one step in
+making a sampler. **Nothing about the picture itself is proved.** That the steps are joined up
+rightly, and that the SVG shows what they worked out, is only tested.
+- **Reading.** The list is cut at every separator and nowhere else. Each entry gives one thing, in
+  order and with its words unchanged, except that numbering, bullets and boxes may go from its
+  front. An entry is dropped only if nothing but blanks is left.
+- **Packing.** Each thing that was read is packed exactly as often as it's listed, in a bag or as
+  the loose melon.
+- **Weights.** A bag's weight is the sum of its things' weights, and none is below 0. That a thing
+  gets the weight that you wrote is only tested, and the rules below use whatever weight it got.
+- **The heaviest.** No bag or melon outweighs the one that's chosen. A tie goes to the melon, and
+  then to the earlier bag. Rounding can break a tie, as between `2.01 kg` and `2010 g`.
+- **The handles.** A handle's drop is 76, plus 10 for each kilo up to 5 kg. A greater weight never
+  gives a shorter drop. That the bags clear the frame and the ground is only tested.
+- **The plan.** Bags move one at a time, each from where it hangs, and always to or from a hand.
+  Both hands start with bags, and every bag ends where it began. Planning always finishes.
+- **Free hands.** In the plan, no bag is in the left hand when its pocket is searched, or in the
+  right hand when the key is drawn. None is on the right hand or elbow when the melon slips.
+- **The inventory's groups.** Each bag that holds anything has a group, in order, with just that
+  bag's things and weight, and the melon's is last. The heaviest group is marked, and no other.
+  Writing the headings, with their rounded weights, is only tested.
+- **Wrapping.** Breaking words into lines keeps every letter, in order, and splits no word that fits
+  on a line of its own. No line is wider than the room it's given. Turning your text into those
+  letters is only tested.
+- **Saving.** The program saves at most one file, and replaces an ordinary one only after finding
+  that it's empty or begins with `<svg`. Another program could still change that file while the
+  sampler is being stitched. That the sampler does get saved at `--out` is only tested.
+
+## What's only tested
+Everything about how the plan is acted out and drawn is only tested, and so are these:
+- Nothing panics.
+- An entry weighs what the rules under "Amounts" say, and a price doesn't change a weight.
+- Bullets and spare spaces are really removed, and the loose thing is a melon.
+- Freeing the left hand uses an elbow, the knee, the neck and the teeth, and every act and scene is
+  played.
+- Different lists and seeds give different orders of manoeuvres, though two may match by chance.
+- What can't be used is refused, and a list isn't saved over by its own sampler.
+- For six seeds, a sampler with no `--motto`, `--inventory` or `--signed` stays the same to the byte.
+
+Drawn seeds check these on the frames:
+- No bag touches the frame or the ground, however heavy it is, and nor does a box around its things.
+- Every handle is on an arm, a hand, the raised knee, the neck or the mouth. It changes support only
+  where two touch, or by sliding down a forearm.
+- The pocket, the key and the melon come in the right order. The melon never leaves the arm, and no
+  bag is in its way.
+
+Nine scripts in test/ play the built program's SVG, for fixed lists and seeds. They use a small
+player of their own, and not a browser.
+- amounts.py: amounts and prices give the right weights in the inventory, and the right pucker.
+- picture.py: everything on the list is in the picture, every bag is held up and off the ground, the
+  face never changes, the pucker follows the heaviest, and the loop closes without a jump.
+- frame.py: every stitch of every bag, and of the things in it, stays inside the frame and off the
+  ground.
+- handles.py: each handle is one taut thread, with its bag's drop all through the loop. In six
+  samplers, all that mustn't depend on the handles is held to a recorded digest: the packing, the
+  movements, the colours, the border and the words.
+- story.py: the left pocket is searched and turned out. The key goes from the right pocket nearly to
+  the lock and back, in a hand with no bag. The melon rolls down the arm and is caught after that.
+  The lining, the key and the melon can each be seen when it matters.
+- heaps.py: at least a tenth of each thing shows above its own bag and past the other things in it,
+  in lists of up to 200, and a twentieth in one of 1,000. In longer ones, things are too small to
+  make out.
+- seen.py: in lists of up to 100, a tenth of each thing also shows past the other bags and the
+  person, for about a second of the loop or more. It may be hidden at other times.
+- pointing.py: a bag that comes in front can be pointed at, and what has faded out can't.
+- words.py: the motto, the inventory and the signature read back from their crosses, up to the
+  largest that's allowed. They're inside the border and overlap nothing, each thing is under the
+  likeness of its own bag, and the scene is the same as without them.
+
+To run every check, run `stet prove --thorough` and then `stet test --thorough --scripts`.
+
+## The fine print
+### The handles
 A handle's drop is the distance from where it hangs to its bag's mouth. On a cloth that's 1,000 wide,
 an empty bag's drop is 76, and **each kilo in the bag adds 10, up to 5 kg.** So 500 g adds 5, and 3 kg
 adds 30. A heavier bag's handle stays at 126, which keeps even the biggest off the ground.
@@ -29,15 +115,10 @@ adds 30. A heavier bag's handle stays at 126, which keeps even the biggest off t
 It's the whole bag's weight that counts, and the loose melon stretches nothing. A handle keeps its
 length all through the loop. The likenesses in the inventory have short handles, whatever they weigh.
 
-## Your own words
-- `--motto TEXT` takes the place of the chosen motto.
-- `--inventory` stitches the list under the motto, in two columns. Each bag's things are headed by
-  its likeness and its weight, and the one that the linen puckers toward is marked `Heaviest`.
-- `--signed TEXT` stitches a signature last of all, in smaller crosses.
-
+### Your own words
 In a motto or signature, `|` starts a new line. Long lines wrap, and the cloth grows downward to hold
 them, so a longer sampler scrolls in a browser. Point at any of your words to see them as you wrote
-them. These options change nothing in the scene.
+them. The motto, the inventory and the signature change nothing in the scene.
 
 The lettering has printable ASCII, `£ € ¢ × ½ ¼ ¾`, and the Latin-1 letters from `À` to `ÿ`. Curly
 quotes, long dashes and the fraction slash are stitched as plain ones. Any other character is a
@@ -45,7 +126,7 @@ lozenge in the inventory, and is refused in a motto or signature. A motto or sig
 something to stitch, and may have up to 200 characters. An inventory takes up to 200 things, of up to
 200 characters each.
 
-## Amounts
+### Amounts
 - The units are `mg`, `g`, `gr`, `kg`, `oz`, `lb`, `ml`, `cl`, `l`, `fl oz`, `pt` and `gal`, and most
   can be spelled out, as in `millilitres` and `fluid ounces`. A fluid ounce weighs an ounce.
 - Ounces straight after pounds add to them, so `1 lb 8 oz` is 678 g.
@@ -78,7 +159,7 @@ something to stitch, and may have up to 200 characters. An inventory takes up to
 - **In an entry with no unit, a number above 12 counts only eggs, fruit and vegetables.** So `30 eggs`
   are thirty eggs, but `80 tea bags` weigh the same as `tea bags`. There, dozens always count.
 
-## Limits
+### Limits
 - `2 tins 400 g` is 400 g, since a list can't say whether a measure is of each or of all. For two
   tins of that size, write `2 x 400 g tins`.
 - An `x` between two counts multiplies a measure by both, so `wine 75cl 2019 x6` is 9 tonnes and
@@ -113,74 +194,10 @@ something to stitch, and may have up to 200 characters. An inventory takes up to
 - Printing with `>> list.txt` adds the sampler to your list. Only `--out` looks before it writes.
 - A thing needn't be in view all the time. It may be behind another bag for most of the loop.
 
-## What's proved
-These hold for every list and seed, unless the program stops with a panic. Each is about one step in
-making a sampler. **Nothing about the picture itself is proved.** That the steps are joined up
-rightly, and that the SVG shows what they worked out, is only tested.
-- **Reading.** The list is cut at every separator and nowhere else. Each entry gives one thing, in
-  order and with its words unchanged, except that numbering, bullets and boxes may go from its
-  front. An entry is dropped only if nothing but blanks is left.
-- **Packing.** Each thing that was read is packed exactly as often as it's listed, in a bag or as
-  the loose melon.
-- **Weights.** A bag's weight is the sum of its things' weights, and none is below 0. That a thing
-  gets the weight that you wrote is only tested, and the rules below use whatever weight it got.
-- **The heaviest.** No bag or melon outweighs the one that's chosen. A tie goes to the melon, and
-  then to the earlier bag. Rounding can break a tie, as between `2.01 kg` and `2010 g`.
-- **The handles.** A handle's drop is 76, plus 10 for each kilo up to 5 kg. A greater weight never
-  gives a shorter drop. That the bags clear the frame and the ground is only tested.
-- **The plan.** Bags move one at a time, each from where it hangs, and always to or from a hand.
-  Both hands start with bags, and every bag ends where it began. Planning always finishes.
-- **Free hands.** In the plan, no bag is in the left hand when its pocket is searched, or in the
-  right hand when the key is drawn. None is on the right hand or elbow when the melon slips.
-- **The inventory's groups.** Each bag that holds anything has a group, in order, with just that
-  bag's things and weight, and the melon's is last. The heaviest group is marked, and no other.
-  Writing the headings, with their rounded weights, is only tested.
-- **Wrapping.** Breaking words into lines keeps every letter, in order, and splits no word that fits
-  on a line of its own. No line is wider than the room it's given. Turning your text into those
-  letters is only tested.
-- **Saving.** The program saves at most one file, and replaces an ordinary one only after finding
-  that it's empty or begins with `<svg`. Another program could still change that file while the
-  sampler is being stitched. That the sampler does get saved at `--out` is only tested.
-
-## What's only tested
-That nothing panics, that a list isn't saved over by its own sampler, that bullets and spare spaces
-are really removed, that the loose thing is a melon, how an entry is weighed, that a price doesn't
-change a weight, that freeing the left hand uses an elbow, the knee, the neck and the teeth, that
-different lists and seeds give different orders (two may match by chance), that every act and scene
-is played, what's refused, that a sampler without the three options stays the same to the byte (for
-six seeds), and everything about how the plan is acted out and drawn.
-
-Drawn seeds check these on the frames:
-- No bag touches the frame or the ground, however heavy it is, and nor does a box around its things.
-- Every handle is on an arm, a hand, the raised knee, the neck or the mouth. It changes support only
-  where two touch, or by sliding down a forearm.
-- The pocket, the key and the melon come in the right order. The melon never leaves the arm, and no
-  bag is in its way.
-
-Eight scripts in test/ play the built program's SVG, for fixed lists and seeds. They use a small
-player of their own, and not a browser.
-- picture.py: everything on the list is in the picture, every bag is held up and off the ground, the
-  face never changes, the pucker follows the heaviest, and the loop closes without a jump.
-- frame.py: every stitch of every bag, and of the things in it, stays inside the frame and off the
-  ground.
-- handles.py: each handle is one taut thread, with its bag's drop all through the loop. In six
-  samplers, the packing, the movements, the colours, the border and the words are as they were
-  before the handles stretched, except that bags near the frame swing less far.
-- story.py: the left pocket is searched and turned out. The key goes from the right pocket nearly to
-  the lock and back, in a hand with no bag. The melon rolls down the arm and is caught after that.
-  The lining, the key and the melon can each be seen when it matters.
-- heaps.py: at least a tenth of each thing shows above its own bag and past the other things in it,
-  in lists of up to 200, and a twentieth in one of 1,000. In longer ones, things are too small to
-  make out.
-- seen.py: in lists of up to 100, a tenth of each thing also shows past the other bags and the
-  person, for about a second of the loop or more. It may be hidden at other times.
-- pointing.py: a bag that comes in front can be pointed at, and what has faded out can't.
-- words.py: the motto, the inventory and the signature read back from their crosses, up to the
-  largest that's allowed. They're inside the border and overlap nothing, each thing is under the
-  likeness of its own bag, and the scene is the same as without them.
-
 ## The code
-`shopping`, `groceries` and `packing` turn the list into bags. `routine` plans the manoeuvres, and
-`body`, `choreography` and `swing` turn the plan into movement. `glyphs`, `wording` and `wrapping`
-turn text into lines of letters, and `inventory` groups the list. `sampler` layers the picture, whose
-parts the other modules stitch.
+- `shopping` reads the list, `groceries` weighs each thing on it, and `packing` fills the bags.
+- Each step of weighing has a module in src/groceries/, with the tests of its rules beside it.
+- `routine` plans the manoeuvres, and `body`, `choreography` and `swing` turn the plan into movement.
+- `glyphs`, `wording` and `wrapping` turn text into lines of letters, and `inventory` groups the list.
+- `decoration` chooses the colours, the border and the motto.
+- `sampler` layers the picture, whose parts the other modules stitch.
