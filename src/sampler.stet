@@ -45,8 +45,10 @@ pub fn stitch(items: [Text], seed: Int, inscription: Inscription = Inscription {
   look = decoration.choose(edit taste)
   words = inscribe(inscription, scene.load, look)
   height = max(words.bottom + foot, linen.usual_height)
-  layers = background(scene, look, height) + [words.stitches] + foreground(scene, look)
-  file_text(items, layers, height)
+  var layers = background(scene, look, height)
+  layers.push(words.stitches)
+  layers.append(foreground(scene, look))
+  document(items, layers, height).xml()
 }
 
 // What's carried, and where the person and each bag are at each tick.
@@ -136,10 +138,11 @@ fn foreground(scene: Scene, look: Decoration) -> List<Html> {
   ]
 }
 
-fn file_text(items: [Text], layers: [Html], height: Height) -> Text {
+// This takes the layers, so that their memory is free again before the text is written.
+fn document(items: [Text], take layers: List<Html>, height: Height) -> Html {
   // With no size, a browser fits the picture to its window. A longer one has to scroll instead.
   size = if height > linen.usual_height { some((linen.width, height)) } else { none }
-  picture: Html = """
+  """
     <svg xmlns='http://www.w3.org/2000/svg' width='{size?.0}' height='{size?.1}' viewBox='0 0 {linen.width} {height}' role='img' fill='none' stroke-width='2.3' stroke-linecap='round' stroke-linejoin='round'>
     <title>The Other Pocket</title>
     <desc>An embroidered person looks for the key to their front door while carrying: {items.join(", ")}.</desc>
@@ -148,5 +151,4 @@ fn file_text(items: [Text], layers: [Html], height: Height) -> Text {
     </svg>
 
     """
-  picture.xml()
 }
