@@ -58,6 +58,7 @@ pub fn is_sold_singly(kind: Kind, words: [Text]) -> Bool {
     :carrot | :leek | :greens | :potato | :onion | :tomato => true
     :baguette | :loaf | :milk | :cheese | :fish | :meat | :wine | :water => false
     :tin | :jar | :sack | :box | :paper | :flowers => false
-    :unfamiliar => words.any(word => is_among(word, other_fruit_and_vegetables))
+    :unfamiliar =>
+      words.any(word => is_letters(word) and is_among(word, other_fruit_and_vegetables))
   }
 }
